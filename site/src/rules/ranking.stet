@@ -1,0 +1,70 @@
+// Ranks pairs of scenes by the ground that's clear in both.
+import time { Date }
+import ./area { Area }
+import ./scene { Filters, Listing, Scene }
+import ./survey { Survey, View, agree_inside, clouds_outside_are_left_out }
+
+pub data Pair { before: Listing, after: Listing, cells: Int }
+
+// A pair is only as sharp as its coarser scene.
+pub fn Pair.pixel_cm(self) -> Int { max(@before.pixel_cm, @after.pixel_cm) }
+
+pub fn Pair.days_apart(self) -> Int { @after.days_from(@before.taken) }
+
+fn pair_of(before: View, after: View) -> Pair {
+  require before.is_clear_at.size == after.is_clear_at.size
+  claim result.before == before.listing and result.after == after.listing
+  claim result.cells == range_list(0, before.is_clear_at.size)
+    .count(spot => before.is_clear_at[spot] and after.is_clear_at[spot])
+
+  var cells = 0
+  for spot in 0..before.is_clear_at.size {
+    if before.is_clear_at[spot] and after.is_clear_at[spot] { cells += 1 }
+  }
+
+  Pair { before: before.listing, after: after.listing, cells }
+}
+
+// Every pair that shows some ground in both scenes, with the most ground first. A tie goes to the
+// sharper pair, and then to the one whose scenes are closer in time.
+pub fn rank(survey: Survey) -> List<Pair> {
+  claim every pair in result {
+    0 < pair.cells <= survey.spots and any before in survey.before {
+      any after in survey.after { pair == pair_of(before, after) }
+    }
+  }
+
+  claim every before in survey.before {
+    every after in survey.after {
+      pair_of(before, after).cells == 0 or result.has(pair_of(before, after))
+    }
+  }
+
+  claim every later in 0..result.size {
+    every earlier in 0..later { result[earlier].cells >= result[later].cells }
+  }
+
+  var pairs = List<Pair>()
+  for before in survey.before {
+    for after in survey.after {
+      pair = pair_of(before, after)
+      if pair.cells > 0 { pairs.push(pair) }
+    }
+  }
+
+  pairs.sort_by(pair => (-pair.cells, pair.pixel_cm(), pair.days_apart()))
+  pairs
+}
+
+pub proof fn clouds_outside_never_move_a_pair(
+  scenes: [Scene],
+  others: [Scene],
+  area: Area,
+  event: Date,
+  filters: Filters,
+) {
+  require agree_inside(scenes, others, area)
+  claim rank(Survey(scenes, area, event, filters)) == rank(Survey(others, area, event, filters))
+
+  clouds_outside_are_left_out(scenes, others, area, event, filters)
+}
