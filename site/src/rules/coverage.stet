@@ -88,3 +88,12 @@ pub proof fn overlap_adds_nothing(survey: Survey, plan: [Int], id: Int) {
 
   claim comparable_cells(survey, plan + [id]) == comparable_cells(survey, plan)
 }
+
+pub proof fn a_filled_hole_counts(survey: Survey, plan: [Int], larger: [Int]) {
+  require every id in plan { larger.has(id) }
+  require any spot in 0..survey.spots {
+    not is_comparable(survey, plan, spot) and is_comparable(survey, larger, spot)
+  }
+
+  claim comparable_cells(survey, plan) < comparable_cells(survey, larger)
+}
