@@ -65,11 +65,11 @@ fn shape_valley(seed: Seed, river: [Position], streams: [List<Position>]) -> Ras
   from_river = raster.over_map(16, (x, y) => distance_to(river, x, y))
   from_brook = raster.over_map(16, (x, y) => distance_to(brooks, x, y))
   hills = Noise { grid_spacing: 210.0, seed: u64(seed), octaves: 5 }
-  raster.over_map(4, (x, y) => {
+  raster.over_map(5, (x, y) => {
+    bump = hills.sample(x, y)
     away = from_river.sample(x, y) / 100.0
     gully = min(0.45 + from_brook.sample(x, y) / 130.0, 1.0)
-    (4.0 * away + 7.0 * away * away) * gully * (1.0 + 0.9 * hills.sample(x, y))
-      + 4.0 * hills.sample(y, x)
+    (4.0 * away + 7.0 * away * away) * gully * (1.0 + 0.9 * bump) + 5.0 * bump
   })
 }
 
@@ -97,7 +97,7 @@ fn settle(river: [Position], edit rng: Rng) -> List<Village> {
     villages.push(Village {
       name: "{firsts[i]}{lasts[i]}",
       position,
-      radius: between(edit rng, 24.0, 36.0),
+      radius: between(edit rng, 26.0, 38.0),
     })
   }
 
