@@ -31,6 +31,12 @@ pub fn over_map(spacing: Size, value_at: fn(F64, F64) -> F64) -> Raster {
 
 pub fn Raster.at(self, column: Int, row: Int) -> F64 { @values[row * @columns + column] }
 
+// The highest of the four samples round a square, which nothing inside that square is above.
+pub fn Raster.highest_round(self, column: Int, row: Int) -> F64 {
+  top = max(@at(column, row), @at(column + 1, row))
+  max(top, max(@at(column, row + 1), @at(column + 1, row + 1)))
+}
+
 // Blends the four samples round a position. Beyond an edge, it gives the value on the edge.
 pub fn Raster.sample(self, x: F64, y: F64) -> F64 {
   across = (x / @spacing).clamp(0.0, F64(@columns - 1))
