@@ -1,19 +1,31 @@
 import browser
+import icons { Icon }
+import ./desk
 import ./paint/ground
-import ./world/landscape { Landscape }
-
-live valley = Landscape(1)
+import ./views/controls { Controls }
+import ./views/pairs { Pairs }
 
 view Page() {
-  <main>
-    <h1>"Clear Views"</h1>
-    <canvas
-      width="2400"
-      height="1600"
-      style.width="1200px"
-      role="img"
-      aria-label="The landscape"
-      on.mount={element.get_context("2d")?.draw_image(ground.paint(@valley).canvas, 0, 0)}
-    ></canvas>
-  </main>
+  <div class="app dark">
+    <header class="masthead">
+      <h1><Icon name={icons.satellite}/>"Clear Views"</h1>
+      <p>"Find scenes that show the same ground before and after a disaster."</p>
+    </header>
+    <main>
+      <Controls/>
+      <div class="workspace">
+        <div class="stack">
+          <canvas
+            width="2400"
+            height="1600"
+            style.width="100%"
+            role="img"
+            aria-label="The landscape"
+            on.mount={element.get_context("2d")?.draw_image(ground.paint(desk.valley).canvas, 0, 0)}
+          ></canvas>
+        </div>
+        <div class="stack"><Pairs/></div>
+      </div>
+    </main>
+  </div>
 }

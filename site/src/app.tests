@@ -1,8 +1,64 @@
 import test_tabs { css, open_tab }
+import time { Date }
+import ./model { Model }
+import ./pages { expect_ranking }
 
-test "the landscape is painted from edge to edge" with test_tabs {
+with test_tabs
+
+test "the page opens on an example, with its best pair chosen" {
   tab = open_tab("/")
-  for (x, y) in [(2.0, 2.0), (1197.0, 2.0), (2.0, 797.0), (1197.0, 797.0)] {
-    expect tab.color_at(css("canvas"), x, y).a == 255
-  }
+  expect_ranking(tab, model.opening())
+  expect tab.texts(css(".pair[aria-pressed=true] .place")) == ["1"]
+  tab.click(css(".pairs li:nth-child(3) button"))
+  expect tab.texts(css(".pair[aria-pressed=true] .place")) == ["3"]
+}
+
+test "more pairs are shown on request" {
+  tab = open_tab("/")
+  known = Model(model.opening())
+  tab.click("Show more of the {known.pairs().size} pairs")
+  expect tab.texts(css(".score small"))
+    == known.pairs()[..12].map(ids => model.square_km(known.comparable(ids)))
+  tab.click("Show fewer")
+  expect tab.count(css(".pair")) == 4
+}
+
+test "the date and each filter change the ranking" {
+  tab = open_tab("/")
+  var asked = model.opening()
+  tab.type("Date of the disaster", "2027-01-08")
+  asked.event = Date { year: 2027, month: 1, day: 8 }
+  expect_ranking(tab, asked)
+  tab.type("Days before", "100")
+  tab.type("Days after", "45")
+  asked.filters.max_days_before = 100
+  asked.filters.max_days_after = 45
+  expect_ranking(tab, asked)
+  tab.type("Sharpness", "50 cm or sharper")
+  asked.filters.max_pixel_cm = 50
+  expect_ranking(tab, asked)
+  tab.click("Tracing allowed")
+  asked.filters.must_allow_tracing = false
+  expect_ranking(tab, asked)
+}
+
+test "a date that's out of range is explained, and changes nothing" {
+  tab = open_tab("/")
+  tab.type(css("input[type=date]"), "1999-01-08")
+  expect tab.is_visible("Enter a date from 2000 to 2099.")
+  expect_ranking(tab, model.opening())
+  tab.focus("Sharpness")
+  expect tab.value("Date of the disaster") == "2026-09-14"
+  expect not tab.is_visible("Enter a date from 2000 to 2099.")
+}
+
+test "the page says which side the filters have emptied" {
+  tab = open_tab("/")
+  tab.type("Days after", "1")
+  expect tab.is_visible("No scene from after the disaster passes the filters.")
+  tab.type("Sharpness", "30 cm or sharper")
+  tab.type("Days before", "1")
+  expect tab.is_visible("No scene passes the filters.")
+  tab.type("Days after", "180")
+  expect tab.is_visible("No scene from before the disaster passes the filters.")
 }

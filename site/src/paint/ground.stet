@@ -1,9 +1,9 @@
 // Paints the landscape as a satellite would see it on a dry, cloudless day.
 import browser
-import extra/perlin { Noise }
 import math { tau }
 import random { Rng }
 import vectors { vec2 }
+import extra/perlin { Noise }
 import ../world/geometry { Position, between, heading, partway }
 import ../world/landscape { Landscape, Village }
 import ../world/raster
@@ -12,7 +12,11 @@ import ./sheet { Color, Sheet }
 pub const full_scale = 2.0
 
 // Each is a hue, a saturation and a lightness.
-const crops = [(84, 30, 37), (92, 28, 33), (76, 32, 42), (100, 25, 31), (66, 30, 45), (54, 29, 48), (88, 30, 39), (44, 22, 41)]
+const crops = [
+  (84, 30, 37), (92, 28, 33), (76, 32, 42), (100, 25, 31), (66, 30, 45), (54, 29, 48), (88, 30, 39),
+  (44, 22, 41),
+]
+
 const greens = ["#2c4a2b", "#35552f", "#3f6035", "#243d26", "#48693a"]
 const roofs = ["#b8603f", "#c97b52", "#e4ddd0", "#a14c36", "#cfd3d4", "#8d9299"]
 
@@ -20,7 +24,11 @@ pub fn paint(landscape: Landscape) -> Sheet {
   var rng = random.stream(landscape.seed, 1)
   ground = Sheet(full_scale)
   middle = vec2(geometry.width, geometry.height).scale(0.5)
-  paint_fields(ground, geometry.rectangle(middle, 1550.0, 1350.0, between(edit rng, -0.4, 0.4)), edit rng)
+  paint_fields(
+    ground,
+    geometry.rectangle(middle, 1550.0, 1350.0, between(edit rng, -0.4, 0.4)),
+    edit rng,
+  )
   paint_woods(ground, landscape, edit rng)
   ground.lay(hill_shade(landscape))
   paint_water(ground, landscape)
@@ -62,18 +70,28 @@ fn paint_field(ground: Sheet, plot: [Position], edit rng: Rng) {
 // Trees cover the higher ground, and line the water.
 fn paint_woods(ground: Sheet, landscape: Landscape, edit rng: Rng) {
   patches = Noise { grid_spacing: 130.0, seed: rng.next(), octaves: 3 }
-  wildness = raster.over_map(8, (x, y) => min(landscape.heights.sample(x, y), 70.0) / 130.0 + patches.sample(x, y))
+  wildness = raster.over_map(
+    8,
+    (x, y) => min(landscape.heights.sample(x, y), 70.0) / 130.0 + patches.sample(x, y),
+  )
   ground.lay(sheet.from_pixels(4.0, (x, y) => {
     Color { red: 38.0, green: 62.0, blue: 38.0, opacity: (wildness.sample(x, y) - 0.4) * 5000.0 }
   }))
+
   for _ in 0..42_000 {
     tree = geometry.anywhere(edit rng)
-    if wildness.sample(tree.x, tree.y) > 0.39 or rng.chance(0.02) { paint_tree(ground, tree, edit rng) }
+    if wildness.sample(tree.x, tree.y) > 0.39 or rng.chance(0.02) {
+      paint_tree(ground, tree, edit rng)
+    }
   }
 
   for point in landscape.streams.flat_map(stream => stream) + landscape.river {
     for _ in 0..3 {
-      paint_tree(ground, point + heading(geometry.any_angle(edit rng)).scale(between(edit rng, 2.0, 9.0)), edit rng)
+      paint_tree(
+        ground,
+        point + heading(geometry.any_angle(edit rng)).scale(between(edit rng, 2.0, 9.0)),
+        edit rng,
+      )
     }
   }
 }
@@ -109,7 +127,8 @@ fn paint_village(ground: Sheet, village: Village, landscape: Landscape, edit rng
   angle = geometry.any_angle(edit rng)
   for row in -5..=5 {
     for column in -5..=5 {
-      offset = heading(angle).scale(F64(column) * 9.0) + heading(angle + tau / 4.0).scale(F64(row) * 7.0)
+      offset =
+        heading(angle).scale(F64(column) * 9.0) + heading(angle + tau / 4.0).scale(F64(row) * 7.0)
       block = village.position + offset
       if offset.length() > village.radius * between(edit rng, 0.55, 1.15) { continue }
       if geometry.distance_to(landscape.river, block.x, block.y) < 11.0 { continue }
@@ -123,7 +142,11 @@ fn paint_block(ground: Sheet, center: Position, angle: F64, edit rng: Rng) {
   ground.fill(streets, "#7f8060")
   ground.stroke(streets + [streets[0]], "#cfc4a8", 0.7)
   for plot in geometry.rectangle(center, 4.0, 3.0, angle) {
-    if rng.chance(0.8) { paint_house(ground, plot, angle, edit rng) } else { paint_tree(ground, plot, edit rng) }
+    if rng.chance(0.8) {
+      paint_house(ground, plot, angle, edit rng)
+    } else {
+      paint_tree(ground, plot, edit rng)
+    }
   }
 }
 

@@ -1,4 +1,5 @@
-// Pictures that are painted out of sight. Each covers the whole map, and its pen works in map units.
+// Pictures that are painted out of sight. Each covers the whole map, and its pen works in map
+// units.
 import browser
 import ../world/geometry { Position }
 

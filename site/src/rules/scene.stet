@@ -25,7 +25,8 @@ pub data Scene {
   clear: BitSet,
 }
 
-pub type Days = Int where 1 <= it <= 366
+pub const max_days = 180
+pub type Days = Int where 1 <= it <= max_days
 
 pub data Filters {
   max_pixel_cm: Int,

@@ -10,10 +10,8 @@ import ./landscape { Landscape }
 import ./raster { Raster }
 import ./weather { Billows, Weather }
 
-pub const first_day = Date { year: 2026, month: 1, day: 1 }
-pub const last_day = Date { year: 2026, month: 12, day: 31 }
-pub const day_count = 365
-
+const first_day = Date { year: 2026, month: 1, day: 1 }
+const day_count = 365
 const scene_count = 104
 
 // The sharper a satellite sees, the less ground it takes in, and the likelier its owner is to
@@ -38,8 +36,8 @@ pub data Capture {
   covered: Int,
 }
 
-// The scenes are in order of date, and a scene's id is its position in both lists.
-pub data Archive { scenes: List<Scene>, captures: List<Capture> }
+// A scene's id is its position in both lists.
+pub type Archive { scenes: List<Scene>, pub readonly captures: List<Capture> }
 
 pub fn Archive.new(landscape: Landscape) -> Archive {
   var rng = random.stream(landscape.seed, 2)
@@ -55,6 +53,15 @@ pub fn Archive.new(landscape: Landscape) -> Archive {
   }
 
   archive
+}
+
+// The passes and their weather repeat every 365 days, so any date has half a year on each side.
+pub fn Archive.scenes_around(self, event: Date) -> List<Scene> {
+  @scenes.map(scene => {
+    days = (scene.listing.days_from(event) + day_count / 2).floor_mod(day_count) - day_count / 2
+    taken = event.plus_days(days) else panic("the event is far from the ends of the calendar")
+    Scene { ..scene, listing: Listing { ..scene.listing, taken } }
+  })
 }
 
 fn list(id: Int, satellite: Satellite, edit rng: Rng) -> Listing {

@@ -10,7 +10,20 @@ test "an archive runs through the year, with every satellite and every kind of p
   listings = scenes.map(it => it.listing)
   expect listings.map(it => it.id) == List.filled_by(104, id => id)
   expect listings.map(it => it.taken) == listings.map(it => it.taken).sorted()
-  expect listings.all(it => first_day <= it.taken <= last_day)
+  expect listings.all(it => it.taken.year == 2026)
   expect Satellite.all.all(satellite => listings.any(it => it.pixel_cm == satellite.pixel_cm))
   expect Permission.all.all(permission => listings.any(it => it.permission == permission))
+}
+
+test "any date has scenes on both sides, and moving it a little moves no scene near it" {
+  passes = Archive(Landscape(1))
+  event = Date { year: 2031, month: 1, day: 1 }
+  scenes = passes.scenes_around(event)
+  days = scenes.map(it => it.listing.days_from(event))
+  expect days.all(it => it.abs() <= 182)
+    and days.count(it => it < 0) > 50
+    and days.count(it => it > 0) > 50
+  for id, moved in passes.scenes_around(Date { year: 2030, month: 12, day: 20 }) {
+    expect days[id].abs() > 170 or moved.listing == scenes[id].listing
+  }
 }

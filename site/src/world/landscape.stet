@@ -24,11 +24,18 @@ pub data Landscape {
 pub fn Landscape.new(seed: Seed) -> Landscape {
   var rng = random.stream(seed, 0)
   river = meander(edit rng)
+  villages = settle(river, edit rng)
   streams =
     List.filled_by(5, i => stream_from(river[river.size * (2 * i + 1) / 10], i % 2 == 0, edit rng))
-  villages = settle(river, edit rng)
   roads = connect(villages, edit rng)
   Landscape { seed, heights: shape_valley(seed, river, streams), river, streams, villages, roads }
+}
+
+// The villages of `Landscape(seed)`, without the cost of shaping its hills.
+pub fn villages_of(seed: Seed) -> List<Village> {
+  var rng = random.stream(seed, 0)
+  river = meander(edit rng)
+  settle(river, edit rng)
 }
 
 // The river swings from side to side, and is steered back toward a line across the map.
@@ -132,6 +139,7 @@ fn wind(from: Position, to: Position, edit rng: Rng) -> List<Position> {
 test "every landscape has six villages with their own names, all on the map" {
   for seed in [1, 2, 3, 77, 999_999] {
     villages = Landscape(seed).villages
+    expect villages == villages_of(seed)
     expect Set.of(villages.map(village => village.name)).size == 6
     expect villages.all(it => 50.0 < it.position.x < 1150.0 and 50.0 < it.position.y < 750.0)
   }

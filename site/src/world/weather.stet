@@ -1,7 +1,7 @@
 // Made-up clouds. A *density* is above zero where there's cloud.
-import extra/perlin { Noise }
 import random { Rng }
 import vectors { vec2 }
+import extra/perlin { Noise }
 import ../rules/grid
 import ./geometry { Position, between }
 import ./raster { Raster }
@@ -34,7 +34,8 @@ pub fn sky(weather: Weather, billows: Billows, edit rng: Rng) -> Raster {
     billow = billows.at(start.x + x * wind.x - y * wind.y, start.y + x * wind.y + y * wind.x)
     match weather {
       :broken(gloom) => billow + gloom
-      :lone_cloud(center, radius) => 1.0 - (x - center.x).hypot(y - center.y) / radius + 0.5 * billow
+      :lone_cloud(center, radius) =>
+        1.0 - (x - center.x).hypot(y - center.y) / radius + 0.5 * billow
     }
   })
 }

@@ -1,0 +1,39 @@
+// The mission that's open, and what follows from it. Views change it by the functions here.
+import ./mission { EventDate }
+import ./rules/area { Area }
+import ./rules/coverage
+import ./rules/plan
+import ./rules/ranking
+import ./rules/scene { Filters }
+import ./rules/survey { Survey }
+import ./world/archive { Archive }
+import ./world/landscape { Landscape }
+
+var current = mission.example(mission.first_seed)
+
+// Each part has a live value of its own, so that moving a corner doesn't remake the landscape.
+pub live seed = @current.seed
+pub live corners = @current.corners
+pub live event = @current.event
+pub live filters = @current.filters
+live picks = @current.picks
+
+pub live valley = Landscape(@seed)
+pub live catalog = Archive(@valley)
+pub live scenes = @catalog.scenes_around(@event)
+pub live region = Area(@corners)
+pub live views = Survey(@scenes, @region, @event, @filters)
+pub live pairs = ranking.rank(@views)
+
+// The ids of the scenes in use. On each side, the first is the one from the chosen pair.
+pub live in_use = plan.resolve(@views, @picks, @pairs.first())
+pub live used_before = @in_use.filter(id => plan.lists(@views.before, id))
+pub live used_after = @in_use.filter(id => plan.lists(@views.after, id))
+pub live grounds = coverage.cover(@views, @in_use)
+pub live comparable = coverage.count_comparable(@views, @in_use)
+
+pub fn set_event(day: EventDate) { @current.event = day }
+
+pub fn set_filters(chosen: Filters) { @current.filters = chosen }
+
+pub fn pick(ids: [Int]) { @current.picks = copy ids }

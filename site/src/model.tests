@@ -1,0 +1,57 @@
+// A slow, plain version of the page's sums, for its tests to compare with. It takes the generated
+// scenes and the outline's cells as given, and shares no other code with the rules.
+import time
+import ./mission { Mission }
+import ./rules/area { Area }
+import ./rules/scene { Scene }
+import ./world/archive { Archive }
+import ./world/landscape { Landscape }
+
+pub data Model { cells: List<Int>, scenes: List<Scene>, before: List<Int>, after: List<Int> }
+
+pub fn opening() -> Mission { mission.example(mission.first_seed) }
+
+pub fn Model.new(asked: Mission) -> Model {
+  scenes = Archive(Landscape(asked.seed)).scenes_around(asked.event)
+  var before = List<Int>(), after = List<Int>()
+  for id, found in scenes {
+    if found.listing.pixel_cm > asked.filters.max_pixel_cm { continue }
+    if asked.filters.must_allow_tracing and found.listing.permission == :view_only { continue }
+    days = time.days_between(asked.event, found.listing.taken)
+    if 1 <= -days <= asked.filters.max_days_before { before.push(id) }
+    if 1 <= days <= asked.filters.max_days_after { after.push(id) }
+  }
+
+  Model { cells: Area(asked.corners).cells.map(cell => Int(cell)), scenes, before, after }
+}
+
+pub fn Model.name(self, id: Int) -> Text { @scenes[id].listing.name }
+
+pub fn Model.sees(self, ids: [Int], cell: Int) -> Bool {
+  ids.any(id => @scenes[id].clear.has(cell))
+}
+
+pub fn Model.cells_seen(self, ids: [Int], before: Bool, after: Bool) -> List<Int> {
+  (earlier, later) = (ids.filter(id => @before.has(id)), ids.filter(id => @after.has(id)))
+  @cells.filter(cell => @sees(earlier, cell) == before and @sees(later, cell) == after)
+}
+
+pub fn Model.comparable(self, ids: [Int]) -> Int { @cells_seen(ids, true, true).size }
+
+pub fn Model.pairs(self) -> List<List<Int>> {
+  var found = List<List<Int>>()
+  for earlier in @before {
+    for later in @after { found.push([earlier, later]) }
+  }
+
+  found.filter(ids => @comparable(ids) > 0).sorted_by(ids => {
+    (a, b) = (@scenes[ids[0]].listing, @scenes[ids[1]].listing)
+    (-@comparable(ids), max(a.pixel_cm, b.pixel_cm), time.days_between(a.taken, b.taken))
+  })
+}
+
+pub fn Model.percent(self, cells: Int) -> Text {
+  if 0 < cells * 100 < @cells.size { "<1%" } else { "{cells * 100 / @cells.size}%" }
+}
+
+pub fn square_km(cells: Int) -> Text { "{(F64(cells) * 0.2 * 0.2).to_fixed(2)} km²" }

@@ -1,0 +1,8 @@
+.pair { display: flex; align-items: center; gap: 10px; width: calc(100% + 12px); max-width: none; margin-inline: -6px; padding: 5px 8px; border: 1px solid transparent; border-radius: 8px; text-align: start }
+.pair:hover { background: var(--muted) }
+.pair[aria-pressed="true"] { border-color: var(--clear); background: color-mix(in srgb, var(--clear) 10%, transparent) }
+.place { min-width: 14px; color: var(--muted-foreground); text-align: center }
+.scenes { flex: 1; min-width: 0 }
+.score { display: grid; justify-items: end; line-height: 1.2; white-space: nowrap }
+.score b { font-size: 18px }
+footer { display: flex; justify-content: space-between; margin-top: 6px; font-size: 13px }
