@@ -1,8 +1,6 @@
-import browser
 import icons { Icon }
-import ./desk
-import ./paint/ground
 import ./views/controls { Controls }
+import ./views/map { MapPanel }
 import ./views/pairs { Pairs }
 
 view Page() {
@@ -15,14 +13,7 @@ view Page() {
       <Controls/>
       <div class="workspace">
         <div class="stack">
-          <canvas
-            width="2400"
-            height="1600"
-            style.width="100%"
-            role="img"
-            aria-label="The landscape"
-            on.mount={element.get_context("2d")?.draw_image(ground.paint(desk.valley).canvas, 0, 0)}
-          ></canvas>
+          <MapPanel/>
         </div>
         <div class="stack"><Pairs/></div>
       </div>

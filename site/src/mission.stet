@@ -18,7 +18,7 @@ pub data Mission {
 }
 
 // This landscape opens the page, since it has holes to fill and a misleading listing to show.
-pub const first_seed = 35
+pub const first_seed = 38
 
 pub fn example(seed: Seed) -> Mission {
   Mission {

@@ -15,3 +15,32 @@ pub fn expect_ranking(tab: BrowserTab, asked: Mission) {
   expect tab.texts(css(".score b")) == best.map(ids => known.percent(known.comparable(ids)))
   expect tab.texts(css(".score small")) == best.map(ids => model.square_km(known.comparable(ids)))
 }
+
+// Reads back the headline, the legend, and the cells that are hatched on the map.
+pub fn expect_coverage(tab: BrowserTab, known: Model, ids: [Int]) {
+  cells = known.comparable(ids)
+  expect tab.texts(css(".summary b")) == [known.percent(cells)]
+  expect tab.texts(css(".summary small")) == ["{model.square_km(cells)} of {model.square_km(known.cells.size)}"]
+  (before, after, both) = (known.cells_seen(ids, false, true), known.cells_seen(ids, true, false), known.cells_seen(ids, false, false))
+  expect tab.texts(css(".legend li")) == [
+    "Clear in both {model.square_km(cells)}",
+    "Hidden before {model.square_km(before.size)}",
+    "Hidden after {model.square_km(after.size)}",
+    "Hidden in both {model.square_km(both.size)}",
+  ]
+  expect cells_drawn(tab, ".holes.lacks_before path") == before
+  expect cells_drawn(tab, ".holes.lacks_after path") == after
+  expect cells_drawn(tab, ".holes.lacks_both path") == both
+}
+
+// Reads a path of rectangles such as "M10 0h20v10h-20z" back into cells.
+pub fn cells_drawn(tab: BrowserTab, selector: Str) -> List<Int> {
+  path = tab.attribute(css(selector), "d") else panic("the path has no shape")
+  var cells = List<Int>()
+  for block in path.replace("h", " ").replace("v", " ").split('M') {
+    [x, y, length, ..] = block.split(' ').list().filter_map(word => word.to_int()) else continue
+    for i in 0..length / 10 { cells.push(y / 10 * 120 + x / 10 + i) }
+  }
+
+  cells
+}

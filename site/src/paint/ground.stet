@@ -37,8 +37,16 @@ pub fn paint(landscape: Landscape) -> Sheet {
     ground.stroke(road, "#d9cdb0", 1.6)
   }
 
-  for village in landscape.villages { paint_village(ground, village, landscape, edit rng) }
+  ground.lay(villages(landscape))
   ground
+}
+
+// These have a sheet of their own, so that their roofs can be painted again over a flood.
+pub fn villages(landscape: Landscape) -> Sheet {
+  var rng = random.stream(landscape.seed, 3)
+  roofs_and_streets = Sheet(full_scale)
+  for village in landscape.villages { paint_village(roofs_and_streets, village, landscape, edit rng) }
+  roofs_and_streets
 }
 
 // Cuts a four-sided plot across its longer way, again and again, until the pieces are fields.
@@ -139,7 +147,7 @@ fn paint_village(ground: Sheet, village: Village, landscape: Landscape, edit rng
 
 fn paint_block(ground: Sheet, center: Position, angle: F64, edit rng: Rng) {
   streets = geometry.rectangle(center, 9.0, 7.0, angle)
-  ground.fill(streets, "#7f8060")
+  ground.fill(streets, "#8a886699")
   ground.stroke(streets + [streets[0]], "#cfc4a8", 0.7)
   for plot in geometry.rectangle(center, 4.0, 3.0, angle) {
     if rng.chance(0.8) {

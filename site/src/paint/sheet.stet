@@ -44,11 +44,25 @@ pub fn from_pixels(spacing: F64, color_at: fn(F64, F64) -> Color) -> Sheet {
 
 fn byte(part: F64) -> u8 { u8(part.to_int_clamped(0, 255)) }
 
-pub fn Sheet.lay(self, other: Sheet) {
+pub fn Sheet.lay(self, other: Sheet, opacity: F64 = 1.0) {
+  @pen.global_alpha = opacity
   @pen.draw_image(other.canvas, 0, 0, geometry.width, geometry.height)
+  @pen.global_alpha = 1.0
 }
 
-pub fn Sheet.trace(self, points: [Position]) {
+pub fn Sheet.lay_within(self, other: Sheet, shape: Path2D) {
+  @pen.save()
+  @pen.clip(shape, :nonzero)
+  @lay(other)
+  @pen.restore()
+}
+
+pub fn Sheet.wash(self, color: Str) {
+  @pen.fill_style = color
+  @pen.fill_rect(0, 0, geometry.width, geometry.height)
+}
+
+fn Sheet.trace(self, points: [Position]) {
   for i, point in points {
     if i == 0 { @pen.move_to(point.x, point.y) } else { @pen.line_to(point.x, point.y) }
   }

@@ -8,6 +8,7 @@ pub const cell_count = columns * rows
 // A cell is 10 map units across, which is 200 m on the ground.
 pub const cell_size = 10
 pub const hectares_per_cell = 4
+pub const units_per_km = 50
 
 pub const width = columns * cell_size
 pub const height = rows * cell_size

@@ -4,7 +4,7 @@ import ../desk
 import ../rules/coverage { Ground }
 import ../rules/ranking { Pair }
 import ../rules/scene { Listing, Side }
-import ./shapes
+import ../shapes
 import ./words
 
 const page_size = 4

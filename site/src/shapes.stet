@@ -1,6 +1,6 @@
 // SVG paths for outlines and for sets of cells.
-import ../rules/area { Area }
-import ../rules/grid { Cell, Point }
+import ./rules/area { Area }
+import ./rules/grid { Cell, Point }
 
 pub fn line_through(points: [Point]) -> Text {
   if points.is_empty() { "" } else { "M" + points.map(point => "{point.x} {point.y}").join("L") }

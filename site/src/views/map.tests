@@ -1,0 +1,74 @@
+import test_tabs { BrowserTab, TestColor, css, open_tab, wait }
+import ../model { Model }
+import ../pages { cells_drawn, expect_coverage }
+import ../world/geometry
+import ../world/landscape { Landscape }
+
+with test_tabs
+
+fn color_of(tab: BrowserTab, picture: Str, cell: Int) -> TestColor {
+  canvas = css("canvas[aria-label='{picture}']")
+  scale = tab.bounding_box(canvas).width / 120.0
+  tab.color_at(canvas, (F64(cell % 120) + 0.5) * scale, (F64(cell / 120) + 0.5) * scale)
+}
+
+fn is_cloud(color: TestColor) -> Bool { color.r > 150 and color.b > 185 and color.b >= color.r }
+
+fn is_water(color: TestColor) -> Bool { color.b > color.r + 30 and not is_cloud(color) }
+
+test "the headline, the holes and the thumbnail follow the chosen pair" {
+  tab = open_tab("/")
+  known = Model(model.opening())
+  expect_coverage(tab, known, known.pairs()[0])
+  tab.click(css(".pairs li:nth-child(2) button"))
+  expect_coverage(tab, known, known.pairs()[1])
+  expect cells_drawn(tab, ".pairs li:nth-child(3) .comparable")
+    == known.cells_seen(known.pairs()[2], true, true)
+  expect tab.count(css(".holes")) == 3
+  tab.click("Mark holes")
+  expect tab.count(css(".holes")) == 0
+}
+
+test "low fields are under water only in the picture from after, and high ones never are" {
+  tab = open_tab("/")
+  known = Model(model.opening())
+  valley = Landscape(model.opening().seed)
+  busy = valley.river + valley.streams.flat_map(it => it) + valley.villages.map(it => it.position)
+  wait(1s)
+  var low = 0, high = 0
+  for cell in known.cells_seen(known.pairs()[0], true, true).filter(cell => cell % 5 == 0) {
+    (x, y) = (F64(cell % 120 * 10 + 5), F64(cell / 120 * 10 + 5))
+    height = valley.heights.sample(x, y)
+    if geometry.distance_to(busy, x, y) < 40.0 or 3.0 < height < 7.0 { continue }
+    expect not is_water(color_of(tab, "Before the disaster", cell))
+    expect is_water(color_of(tab, "After the disaster", cell)) == (height <= 3.0)
+    if height <= 3.0 { low += 1 } else { high += 1 }
+  }
+
+  expect low > 5 and high > 5
+}
+
+test "cloud is painted over holes, and not over ground that's counted" {
+  tab = open_tab("/")
+  known = Model(model.opening())
+  wait(1s)
+  best = known.pairs()[0]
+  for cell in known.cells_seen(best, true, true).filter(cell => cell % 17 == 0) {
+    expect not is_cloud(color_of(tab, "Before the disaster", cell))
+    expect not is_cloud(color_of(tab, "After the disaster", cell))
+  }
+
+  holes = known.cells_seen(best, true, false).filter(cell => cell % 7 == 0)
+  expect holes.any(cell => is_cloud(color_of(tab, "After the disaster", cell)))
+}
+
+test "the picture is cut at the divider, even when the map is zoomed" {
+  tab = open_tab("/")
+  tab.type("Before and after divider", "20")
+  expect tab.attribute(css("div.picture"), "style")?.contains(" 20%") == true
+
+  // The middle half of the map is now in the frame.
+  tab.click("Zoom in")
+  wait(1s)
+  expect tab.attribute(css("div.picture"), "style")?.contains(" 35%") == true
+}

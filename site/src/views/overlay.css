@@ -1,0 +1,15 @@
+.overlay { position: absolute; inset: 0; width: 100%; height: 100%; user-select: none }
+.outside { fill: #05080c; fill-opacity: 0.13; fill-rule: evenodd }
+.outline { fill: none; stroke: var(--outline); stroke-width: calc(2.5 * var(--unit)); stroke-linejoin: round }
+.holes rect { fill: var(--tone) }
+
+.village {
+  fill: white;
+  stroke: #10151b;
+  stroke-width: calc(4 * var(--unit));
+  stroke-linejoin: round;
+  paint-order: stroke;
+  font-size: calc(18 * var(--unit));
+  font-weight: 600;
+  text-anchor: middle;
+}

@@ -1,0 +1,48 @@
+// What's drawn over the imagery. Sizes are divided by the zoom's `scale`, so they stay the same.
+import ../desk
+import ../rules/coverage { Ground }
+import ../rules/grid
+import ../shapes
+
+const holes: List<Ground> = [:lacks_before, :lacks_after, :lacks_both]
+
+pub view Overlay(scale: F64, marks_holes: Bool) {
+  <svg class="overlay" viewBox="0 0 {grid.width} {grid.height}" style.--unit="{1.0 / scale}px">
+    <path class="outside" d="M0 0H{grid.width}V{grid.height}H0Z{shapes.ring(desk.corners)}"/>
+    if marks_holes {
+      for ground in holes { <Holes ground={ground} scale={scale}/> }
+    }
+    <path class="outline" d={shapes.ring(desk.corners)}/>
+    for village in desk.valley.villages key village.name {
+      <text class="village" x={village.position.x} y={village.position.y - village.radius - 4.0}>
+        {village.name}
+      </text>
+    }
+  </svg>
+}
+
+view Holes(ground: Ground, scale: F64) {
+  <g class="holes {ground.name}">
+    <pattern
+      id="hatch-{Int(ground)}"
+      width="9"
+      height="9"
+      patternUnits="userSpaceOnUse"
+      patternTransform="rotate({hatch_angle(ground)}) scale({1.0 / scale})"
+    >
+      <rect width="9" height="9" opacity="0.22"/>
+      <rect width="2.6" height="9"/>
+    </pattern>
+    <path
+      fill="url(#hatch-{Int(ground)})"
+      d={shapes.spots_where(desk.region, spot => desk.grounds[spot] == ground)}
+    />
+  </g>
+}
+
+// The kinds of hole differ in slant too, for people who can't tell their colors apart.
+table hatch_angle(ground: Ground) -> Int {
+  :lacks_before => -45
+  :lacks_after  => 45
+  _             => 90
+}
