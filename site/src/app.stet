@@ -1,10 +1,35 @@
 import icons { Icon }
+import widgets/shortcuts { Command }
+import widgets/toasts
+import ./outlining
 import ./views/controls { Controls }
 import ./views/map { MapPanel }
 import ./views/pairs { Pairs }
 
+type Order = take_back | cancel
+
+live commands: List<Command<Order>> = if outlining.is_drawing {
+  [
+    Command { id: :take_back, label: "Take back a corner", keys: "backspace" },
+    Command { id: :cancel, label: "Stop drawing", keys: "escape" },
+  ]
+} else if outlining.held is not none {
+  [Command { id: :cancel, label: "Put the corner back", keys: "escape" }]
+} else {
+  []
+}
+
+fn run(order: Order) {
+  match order {
+    :take_back => outlining.take_back_corner()
+    :cancel => outlining.cancel()
+  }
+}
+
 view Page() {
-  <div class="app dark">
+  var listener = shortcuts.Listener()
+
+  <div class="app dark" on.keydown={if @listener.press(event, @commands) is some(order) { run(order) }}>
     <header class="masthead">
       <h1><Icon name={icons.satellite}/>"Clear Views"</h1>
       <p>"Find scenes that show the same ground before and after a disaster."</p>
@@ -18,5 +43,6 @@ view Page() {
         <div class="stack"><Pairs/></div>
       </div>
     </main>
+    <toasts.ToastList/>
   </div>
 }

@@ -2,6 +2,7 @@
 import ./mission { EventDate }
 import ./rules/area { Area }
 import ./rules/coverage
+import ./rules/grid { Point }
 import ./rules/plan
 import ./rules/ranking
 import ./rules/scene { Filters }
@@ -10,6 +11,9 @@ import ./world/archive { Archive }
 import ./world/landscape { Landscape }
 
 var current = mission.example(mission.first_seed)
+
+// The mission as it was before the gesture that's under way, if there is one.
+var settled = mission.example(mission.first_seed)
 
 // Each part has a live value of its own, so that moving a corner doesn't remake the landscape.
 pub live seed = @current.seed
@@ -37,3 +41,16 @@ pub fn set_event(day: EventDate) { @current.event = day }
 pub fn set_filters(chosen: Filters) { @current.filters = chosen }
 
 pub fn pick(ids: [Int]) { @current.picks = copy ids }
+
+pub fn reshape(outline: [Point]) { @current.corners = copy outline }
+
+// Scenes that were picked for one area say nothing about another.
+pub fn start_area(outline: [Point]) {
+  @current.corners = copy outline
+  @current.picks = []
+  settle()
+}
+
+pub fn settle() { @settled = @current }
+
+pub fn revert() { @current = @settled }

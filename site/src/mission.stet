@@ -43,3 +43,7 @@ pub fn outline_round(village: Village) -> List<Point> {
     ((east, south)) => grid.nearest_point(village.position.x + east, village.position.y + south)
   )
 }
+
+pub const whole_map: List<Point> = [
+  Point { x: 0, y: 0 }, Point { x: grid.width, y: 0 }, Point { x: grid.width, y: grid.height }, Point { x: 0, y: grid.height },
+]

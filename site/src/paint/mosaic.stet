@@ -13,7 +13,7 @@ import ./sheet { Color, Sheet }
 import ./sky
 
 // What every picture of one landscape is made from.
-pub type Studio { pub readonly seed: Int, ground: Sheet, villages: Sheet, heights: Raster, billows: Billows }
+pub type Studio { pub readonly seed: Int, pub readonly ground: Sheet, villages: Sheet, heights: Raster, billows: Billows }
 
 pub fn Studio.new(landscape: Landscape) -> Studio {
   Studio {

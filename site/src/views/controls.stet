@@ -4,12 +4,14 @@ import ../desk
 import ../mission { EventDate }
 import ../rules/scene { Filters }
 import ../world/archive { Satellite }
+import ./outline { AreaButtons }
 import ./words
 
 pub view Controls() {
   live filters = desk.filters
 
   <section class="controls" aria-label="Search">
+    <AreaButtons/>
     <DateField/>
     <label>
       "Sharpness"

@@ -9,9 +9,9 @@ import ../world/geometry
 // This is slow to make, so it's kept for as long as the landscape is.
 var studio: Studio? = none
 
-fn paint(ids: [Int]) -> Sheet {
+fn with_studio(paint: fn(Studio) -> Sheet) -> Sheet {
   if @studio?.seed != desk.seed { @studio = Studio(desk.valley) }
-  @studio?.paint(ids.map(id => layer(id))) else panic("the studio has just been made")
+  paint(@studio else panic("the studio has just been made"))
 }
 
 fn layer(id: Int) -> Layer {
@@ -32,7 +32,8 @@ pub view Imagery(ids: [Int], label: Str, ...canvas) {
 
     // The figures come first, and a drag doesn't stop to paint each pair that it passes.
     await sleep(80ms)
-    pen.draw_image(paint(@wanted).canvas, 0, 0)
+    layers = @wanted.map(id => layer(id))
+    pen.draw_image(with_studio(it => it.paint(layers)).canvas, 0, 0)
     @is_stale = false
   }
 
@@ -43,6 +44,19 @@ pub view Imagery(ids: [Int], label: Str, ...canvas) {
     aria-label={label}
     aria-busy={@is_stale}
     on.mount={@screen = element.get_context("2d")}
+    ...
+  ></canvas>
+}
+
+// The landscape with no clouds and no flood, to draw an outline on.
+pub view BareGround(...canvas) {
+  <canvas
+    key={desk.seed}
+    width={geometry.width * ground.full_scale}
+    height={geometry.height * ground.full_scale}
+    role="img"
+    aria-label="The landscape"
+    on.mount={element.get_context("2d")?.draw_image(with_studio(it => it.ground).canvas, 0, 0)}
     ...
   ></canvas>
 }

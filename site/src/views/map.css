@@ -1,4 +1,6 @@
 .map-panel { display: grid; grid-template-columns: minmax(0, 1fr); gap: 10px }
+.map-panel:focus-visible { outline: none }
+.heading { display: flex; align-items: center; min-height: 34px }
 .frame { position: relative; container-type: inline-size; overflow: hidden; margin-inline: -14px; background: #10161c }
 .layers { position: relative; width: 100cqw; aspect-ratio: 3 / 2 }
 .picture { position: absolute; inset: 0; width: 100%; height: 100% }
@@ -32,3 +34,7 @@ footer label { gap: 6px; margin: 0; font-size: 13px }
 .divider-input::-moz-range-thumb { width: 140px; height: 42px; border: 0; border-radius: 0; pointer-events: auto; cursor: ew-resize }
 
 .scale-bar { position: absolute; bottom: 12px; left: 14px; border-bottom: 2px solid white; color: white; font-size: 12px; white-space: nowrap; filter: drop-shadow(0 0 2px black) drop-shadow(0 0 1px black); pointer-events: none }
+
+/* Lines and lettering are sized in --unit, so they look the same at any zoom, and on a phone. */
+.layers { --unit: calc(1px / var(--zoom)) }
+@container (max-width: 600px) { .layers { --unit: calc(1.8px / var(--zoom)) } }

@@ -1,9 +1,11 @@
 // The map, with the scenes from before on the left of a divider and those from after on its right.
 import extra/zoomable { Zoom, Zoomable }
 import ../desk
+import ../outlining
 import ../rules/grid
-import ./imagery { Imagery }
-import ./overlay { Overlay }
+import ./imagery { BareGround, Imagery }
+import ./outline { Draft, DraftBar, Handles }
+import ./overlay { Overlay, VillageNames }
 import ./summary { Legend, Summary }
 
 const most_zoom = 5.0
@@ -16,19 +18,27 @@ pub view MapPanel() {
   var divider = 58
   live divider_on_map = (@zoom.x - 0.5 / @zoom.scale) * 100.0 + F64(@divider) / @zoom.scale
 
-  <section class="panel map-panel" aria-label="Map">
-    <Summary/>
+  <section id="map" class="panel map-panel" aria-label="Map" tabindex="-1" on.keydown.enter={if event.target_is_self and outlining.can_finish { outlining.finish() }}>
+    <div class="heading">if outlining.is_drawing { <DraftBar/> } else { <Summary/> }</div>
     <div class="frame">
       <Zoomable label="Landscape" zoom={edit @zoom} most={most_zoom}>
-        <div class="layers">
+        <div class="layers" style.--zoom="{@zoom.scale}">
           <Imagery class="picture" ids={desk.used_before} label="Before the disaster"/>
           <div class="picture" style.clip-path="inset(0 0 0 {@divider_on_map}%)">
             <Imagery class="picture" ids={desk.used_after} label="After the disaster"/>
           </div>
-          <Overlay scale={@zoom.scale} marks_holes={@marks_holes}/>
+          if outlining.draft is some(corners) {
+            <BareGround class="picture"/>
+            <VillageNames/>
+            <Draft corners={corners}/>
+          } else {
+            <Overlay scale={@zoom.scale} marks_holes={@marks_holes}/>
+            <VillageNames/>
+            <Handles/>
+          }
         </div>
       </Zoomable>
-      <Divider place={edit @divider}/>
+      if not outlining.is_drawing { <Divider place={edit @divider}/> }
       <ScaleBar scale={@zoom.scale}/>
     </div>
     <footer>

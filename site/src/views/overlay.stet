@@ -1,4 +1,4 @@
-// What's drawn over the imagery. Sizes are divided by the zoom's `scale`, so they stay the same.
+// What's drawn over the imagery.
 import ../desk
 import ../rules/coverage { Ground }
 import ../rules/grid
@@ -7,12 +7,17 @@ import ../shapes
 const holes: List<Ground> = [:lacks_before, :lacks_after, :lacks_both]
 
 pub view Overlay(scale: F64, marks_holes: Bool) {
-  <svg class="overlay" viewBox="0 0 {grid.width} {grid.height}" style.--unit="{1.0 / scale}px">
+  <svg class="overlay" viewBox="0 0 {grid.width} {grid.height}">
     <path class="outside" d="M0 0H{grid.width}V{grid.height}H0Z{shapes.ring(desk.corners)}"/>
     if marks_holes {
       for ground in holes { <Holes ground={ground} scale={scale}/> }
     }
     <path class="outline" d={shapes.ring(desk.corners)}/>
+  </svg>
+}
+
+pub view VillageNames() {
+  <svg class="overlay" viewBox="0 0 {grid.width} {grid.height}">
     for village in desk.valley.villages key village.name {
       <text class="village" x={village.position.x} y={village.position.y - village.radius - 4.0}>
         {village.name}

@@ -1,0 +1,161 @@
+// The controls for the outline: its handles, the one that's being drawn, and the buttons.
+import icons { Icon }
+import widgets/menus
+import ../desk
+import ../mission
+import ../outlining
+import ../rules/grid { Point }
+import ../shapes
+
+// How near a click has to be to a corner to count as on it, in the screen's pixels.
+const click_reach = 10.0
+
+fn point_under(event: PointerEvent) -> Point {
+  units_per_pixel = F64(grid.width) / event.width
+  grid.nearest_point(event.x * units_per_pixel, event.y * units_per_pixel)
+}
+
+// A press that's stopped here doesn't reach the frame, which would take it as the start of a pan.
+pub view Handles() {
+  <svg
+    class="handles"
+    viewBox="0 0 {grid.width} {grid.height}"
+    on.pointermove={outlining.drag_to(point_under(event))}
+    on.pointerup={if outlining.held is not none { outlining.release() }}
+    on.pointercancel={outlining.cancel()}
+  >
+    <g>
+      for i in 0..desk.corners.size {
+        middle = outlining.middle_of_edge(desk.corners, i)
+        <circle
+          class="middle"
+          cx={middle.x}
+          cy={middle.y}
+          on.pointerdown={
+            if event.button == 0 {
+              event.stop_propagation()
+              outlining.split_edge(i)
+            }
+          }
+          on.pointermove={}
+        />
+      }
+    </g>
+    for i, corner in desk.corners key i { <Corner index={i} corner={corner}/> }
+  </svg>
+}
+
+view Corner(index: Int, corner: Point) {
+  fn press(event: KeyEvent) {
+    match event.key {
+      "ArrowLeft" => outlining.nudge(index, -1, 0)
+      "ArrowRight" => outlining.nudge(index, 1, 0)
+      "ArrowUp" => outlining.nudge(index, 0, -1)
+      "ArrowDown" => outlining.nudge(index, 0, 1)
+      "Delete" | "Backspace" => outlining.remove_corner(index)
+      else => return
+    }
+
+    event.prevent_default()
+    event.stop_propagation()
+  }
+
+  <circle
+    class="corner"
+    role="button"
+    tabindex="0"
+    aria-label="Corner {index + 1}"
+    cx={corner.x}
+    cy={corner.y}
+    on.pointerdown={
+      if event.button == 0 {
+        event.stop_propagation()
+        outlining.grab(index)
+      }
+    }
+    on.pointermove={}
+    on.dblclick={
+      event.stop_propagation()
+      outlining.remove_corner(index)
+    }
+    on.keydown={press(event)}
+  />
+}
+
+pub view Draft(corners: [Point]) {
+  var pointer: Point? = none
+  live ahead: List<Point> = if @pointer is some(point) { corners + [point] } else { copy corners }
+
+  fn place(event: PointerEvent) {
+    reach = (click_reach * F64(grid.width) / event.width).to_int_clamped(1, grid.width)
+    outlining.place(point_under(event), reach)
+    Window.focus("map")
+  }
+
+  <svg
+    class="draft"
+    role="presentation"
+    viewBox="0 0 {grid.width} {grid.height}"
+    on.pointerdown={event.stop_propagation()}
+    on.pointermove={@pointer = point_under(event)}
+    on.pointerleave={@pointer = none}
+    on.click={place(event)}
+    on.dblclick={event.stop_propagation()}
+  >
+    <path class="inside" d={shapes.ring(@ahead)}/>
+    <path class="line" d={shapes.line_through(@ahead)}/>
+    for i, corner in corners key i { <circle class="corner" cx={corner.x} cy={corner.y}/> }
+  </svg>
+}
+
+pub view DraftBar() {
+  <div class="draft-bar">
+    <p role="status">
+      if outlining.can_finish {
+        "Keep going, or click the first corner to close the outline."
+      } else {
+        "Click the map to place each corner of your area."
+      }
+    </p>
+    <button
+      class="ghost"
+      disabled={outlining.draft?.is_empty() else true}
+      on.click={outlining.take_back_corner()}
+    >
+      "Take back"
+    </button>
+    <button class="primary" disabled={not outlining.can_finish} on.click={outlining.finish()}>
+      "Finish"
+    </button>
+  </div>
+}
+
+pub view AreaButtons() {
+  fn toggle_drawing() {
+    if outlining.is_drawing { return outlining.cancel() }
+    outlining.begin()
+    Window.focus("map")
+  }
+
+  <div class="area-buttons" role="group" aria-labelledby="area-label">
+    <span id="area-label">"Area that matters"</span>
+    <button class.primary={not outlining.is_drawing} on.click={toggle_drawing()}>
+      if outlining.is_drawing {
+        <Icon name={icons.x}/>"Stop drawing"
+      } else {
+        <Icon name={icons.pen_tool}/>"Draw outline"
+      }
+    </button>
+    <menus.Menu>
+      view label() { "Places" <Icon name={icons.chevron_down}/> }
+      for village in desk.valley.villages key village.name {
+        <menus.MenuItem on.click={outlining.replace_outline(mission.outline_round(village))}>
+          "Around {village.name}"
+        </menus.MenuItem>
+      }
+      <menus.MenuItem on.click={outlining.replace_outline(mission.whole_map)}>
+        "The whole map"
+      </menus.MenuItem>
+    </menus.Menu>
+  </div>
+}

@@ -1,0 +1,139 @@
+import test_tabs { BrowserTab, css, open_tab, wait }
+import ../mission { Mission }
+import ../model { Model }
+import ../rules/grid { Point }
+import ../pages { expect_coverage, expect_ranking }
+
+with test_tabs
+
+fn click_map(tab: BrowserTab, points: [(F64, F64)]) {
+  for (x, y) in points {
+    tab.point_at(css("svg.draft"), x, y)
+    tab.pointer_down()
+    tab.pointer_up()
+  }
+}
+
+fn corners_shown(tab: BrowserTab) -> List<Point> {
+  path = tab.attribute(css("path.outline"), "d") else panic("the outline has no shape")
+  path.replace("M", "").replace("Z", "").split('L').list().map(pair => {
+    [x, y] = pair.words().list().filter_map(word => word.to_int()) else panic("that's no point")
+    Point { x, y }
+  })
+}
+
+// A pointer lands on a whole pixel, which is about one and a half of the map's units.
+fn is_near(point: Point, x: Int, y: Int) -> Bool {
+  (point.x - x).abs() <= 2 and (point.y - y).abs() <= 2
+}
+
+fn expect_figures_follow_outline(tab: BrowserTab) {
+  asked = Mission { ..model.opening(), corners: corners_shown(tab) }
+  known = Model(asked)
+  expect_ranking(tab, asked)
+  expect_coverage(tab, known, known.pairs()[0])
+}
+
+const triangle = [(200.0, 300.0), (500.0, 300.0), (400.0, 600.0)]
+
+test "a rectangle of 4 by 3 km is drawn, closed on its first corner, and ranked afresh" {
+  tab = open_tab("/")
+  tab.click(css(".pairs li:nth-child(3) button"))
+  tab.click("Draw outline")
+  click_map(tab, [(300.0, 300.0), (500.0, 300.0), (500.0, 450.0), (300.0, 450.0), (304.0, 303.0)])
+  expect tab.has_text(css(".summary small"), "of 12.00 km²")
+  expect_figures_follow_outline(tab)
+}
+
+test "a double click, Enter and the button each finish an outline" {
+  tab = open_tab("/")
+  tab.click("Draw outline")
+  click_map(tab, triangle)
+  tab.point_at(css("svg.draft"), 250.0, 550.0)
+  tab.double_click(css("svg.draft"))
+  expect corners_shown(tab).size == 4 and tab.is_disabled("Zoom out")
+  tab.click("Draw outline")
+  click_map(tab, triangle + [(50.0, 700.0)])
+  tab.press("backspace")
+  tab.press("enter")
+  expect corners_shown(tab).size == 3
+  tab.click("Draw outline")
+  click_map(tab, triangle + [(50.0, 700.0), (60.0, 500.0)])
+  tab.click("Take back")
+  tab.click("Finish")
+  expect corners_shown(tab).size == 4 and is_near(corners_shown(tab)[3], 50, 700)
+}
+
+test "an outline with no ground is refused, and giving up keeps the old one" {
+  tab = open_tab("/")
+  tab.click("Draw outline")
+  click_map(tab, [(200.0, 300.0), (300.0, 300.0)])
+  expect tab.is_disabled("Finish")
+  click_map(tab, [(400.0, 300.0)])
+  tab.press("enter")
+  expect tab.is_visible("That outline holds no ground yet. Add another corner.")
+  tab.press("escape")
+  expect corners_shown(tab) == model.opening().corners
+  tab.click("Draw outline")
+  expect tab.count(css(".draft circle")) == 0
+  tab.press_in("Stop drawing", "enter")
+  expect tab.is_visible("Draw outline")
+}
+
+test "the ranking follows a corner as it's dragged, even on a zoomed map" {
+  tab = open_tab("/")
+  tab.click("Zoom in")
+  wait(1s)
+  tab.hover("Corner 1")
+  tab.pointer_down()
+  tab.point_at(css("svg.handles"), 350.0, 450.0)
+  expect is_near(corners_shown(tab)[0], 350, 450)
+  expect_figures_follow_outline(tab)
+  tab.pointer_up()
+  tab.hover("Corner 6")
+  expect is_near(corners_shown(tab)[0], 350, 450)
+}
+
+test "a drag that's interrupted changes nothing" {
+  tab = open_tab("/")
+  tab.type("Days after", "50")
+  tab.hover(css(".middle:nth-child(2)"))
+  tab.pointer_down()
+  tab.point_at(css("svg.handles"), 700.0, 100.0)
+  expect corners_shown(tab).size == 7 and is_near(corners_shown(tab)[2], 700, 100)
+  tab.press("escape")
+  tab.point_at(css("svg.handles"), 600.0, 100.0)
+  tab.pointer_up()
+  expect corners_shown(tab) == model.opening().corners and tab.value("Days after") == "50"
+
+  corner = model.opening().corners[0]
+  tab.finger_down(css("svg.handles"), F64(corner.x), F64(corner.y))
+  tab.finger_move(css("svg.handles"), 300.0, 500.0)
+  expect is_near(corners_shown(tab)[0], 300, 500)
+  tab.cancel_touch()
+  expect corners_shown(tab) == model.opening().corners
+}
+
+test "corners are moved by the keys, and removed down to the last three" {
+  tab = open_tab("/")
+  corner = model.opening().corners[0]
+  tab.press_in("Corner 1", "left")
+  tab.press("down")
+  expect corners_shown(tab)[0] == Point { x: corner.x - 10, y: corner.y + 10 }
+  tab.double_click("Corner 1")
+  for _ in 0..3 { tab.press_in("Corner 1", "delete") }
+  expect corners_shown(tab) == model.opening().corners[3..]
+  expect tab.is_visible("An outline needs three corners.")
+}
+
+test "a place can be chosen from the menu, even in the middle of drawing" {
+  tab = open_tab("/")
+  tab.click("Draw outline")
+  tab.click("Places")
+  tab.click("Around Osika")
+  expect corners_shown(tab)[0].x == 0
+  expect_figures_follow_outline(tab)
+  tab.click("Places")
+  tab.click("The whole map")
+  expect tab.has_text(css(".summary small"), "of 384.00 km²")
+}
