@@ -26,9 +26,11 @@
 .masthead h1 svg { color: var(--clear) }
 .masthead p { margin: 0; color: var(--muted-foreground) }
 
-.workspace { display: grid; grid-template-columns: minmax(0, 1fr) 400px; gap: 14px; align-items: start; --gap: 14px }
+.workspace { display: grid; grid-template-columns: minmax(0, 1fr) 400px; gap: 14px; align-items: start }
+.workspace > .stack { gap: 14px }
 
 .panel { padding: 12px 14px; border: 1px solid var(--border); border-radius: 12px; background: var(--card) }
+.panel:focus-visible { outline: none }
 .panel > header { display: flex; flex-wrap: wrap; align-items: baseline; justify-content: space-between; gap: 2px 12px; margin-bottom: 8px }
 .panel h2 { margin: 0; font-size: 15px }
 .panel ol, .panel ul { margin: 0; padding: 0; list-style: none }

@@ -3,6 +3,7 @@ import widgets/shortcuts { Command }
 import widgets/toasts
 import ./outlining
 import ./views/controls { Controls }
+import ./views/holes { Holes, InUse }
 import ./views/map { MapPanel }
 import ./views/pairs { Pairs }
 
@@ -40,7 +41,7 @@ view Page() {
         <div class="stack">
           <MapPanel/>
         </div>
-        <div class="stack"><Pairs/></div>
+        <div class="stack"><Pairs/><Holes/><InUse/></div>
       </div>
     </main>
     <toasts.ToastList/>

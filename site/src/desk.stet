@@ -6,6 +6,7 @@ import ./rules/grid { Point }
 import ./rules/plan
 import ./rules/ranking
 import ./rules/scene { Filters }
+import ./rules/suggestions
 import ./rules/survey { Survey }
 import ./world/archive { Archive }
 import ./world/landscape { Landscape }
@@ -35,12 +36,16 @@ pub live used_before = @in_use.filter(id => plan.lists(@views.before, id))
 pub live used_after = @in_use.filter(id => plan.lists(@views.after, id))
 pub live grounds = coverage.cover(@views, @in_use)
 pub live comparable = coverage.count_comparable(@views, @in_use)
+pub live steps = suggestions.suggest(@views, @in_use)
 
 pub fn set_event(day: EventDate) { @current.event = day }
 
 pub fn set_filters(chosen: Filters) { @current.filters = chosen }
 
-pub fn pick(ids: [Int]) { @current.picks = copy ids }
+pub fn pick(ids: [Int]) {
+  @current.picks = copy ids
+  settle()
+}
 
 pub fn reshape(outline: [Point]) { @current.corners = copy outline }
 

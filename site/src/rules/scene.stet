@@ -25,6 +25,7 @@ pub data Scene {
   clear: BitSet,
 }
 
+pub const coarsest_cm = 1000
 pub const max_days = 180
 pub type Days = Int where 1 <= it <= max_days
 

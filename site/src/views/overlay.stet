@@ -3,17 +3,24 @@ import ../desk
 import ../rules/coverage { Ground }
 import ../rules/grid
 import ../shapes
+import ./holes
 
-const holes: List<Ground> = [:lacks_before, :lacks_after, :lacks_both]
+const kinds_of_hole: List<Ground> = [:lacks_before, :lacks_after, :lacks_both]
 
 pub view Overlay(scale: F64, marks_holes: Bool) {
   <svg class="overlay" viewBox="0 0 {grid.width} {grid.height}">
     <path class="outside" d="M0 0H{grid.width}V{grid.height}H0Z{shapes.ring(desk.corners)}"/>
     if marks_holes {
-      for ground in holes { <Holes ground={ground} scale={scale}/> }
+      for ground in kinds_of_hole { <Hatching ground={ground} scale={scale}/> }
     }
+    if holes.previewed_plan is some(plan) { <path class="gains" d={gains_of(plan)}/> }
     <path class="outline" d={shapes.ring(desk.corners)}/>
   </svg>
+}
+
+fn gains_of(plan: [Int]) -> Text {
+  then = coverage.cover(desk.views, plan)
+  shapes.spots_where(desk.region, spot => then[spot] == :comparable and desk.grounds[spot] != :comparable)
 }
 
 pub view VillageNames() {
@@ -26,7 +33,7 @@ pub view VillageNames() {
   </svg>
 }
 
-view Holes(ground: Ground, scale: F64) {
+view Hatching(ground: Ground, scale: F64) {
   <g class="holes {ground.name}">
     <pattern
       id="hatch-{Int(ground)}"

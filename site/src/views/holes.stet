@@ -1,0 +1,148 @@
+// The scenes in use, and those that would fill the holes that they leave.
+import icons { Icon }
+import ../desk
+import ../rules/advice { Advice, Loosening }
+import ../rules/scene { Listing, Side }
+import ../rules/suggestions { Step }
+import ./pairs { SceneLine }
+import ./words
+
+// The position of the step that's being pointed at, whose gains the map lights up.
+var pointed_at: Int? = none
+
+pub live previewed_plan = if @pointed_at is some(i) { desk.steps.get(i)?.plan } else { none }
+
+pub view Holes() {
+  task forget_old_steps {
+    restart on desk.steps
+
+    @pointed_at = none
+  }
+
+  <section id="holes" class="panel" aria-labelledby="holes-title" tabindex="-1">
+    <header>
+      <h2 id="holes-title">"Fill the holes"</h2>
+      if desk.steps.size > 1 { <small>"Each step builds on those above it"</small> }
+    </header>
+    <ol class="steps">
+      for i, step in desk.steps key i { <StepRow index={i} step={step}/> }
+    </ol>
+    <Leftovers/>
+  </section>
+}
+
+view StepRow(index: Int, step: Step) {
+  live reached = desk.comparable + desk.steps[..min(index + 1, desk.steps.size)].sum(it => it.gain)
+  live added = step.plan.size - desk.in_use.size
+
+  fn add() {
+    desk.pick(step.plan)
+    Window.focus("holes")
+  }
+
+  <li on.pointermove={@pointed_at = index} on.pointerleave={@pointed_at = none}>
+    <span class="scenes">
+      for listing in step.scenes key listing.id {
+        <SceneLine side={side_of(listing)} listing={listing}/>
+      }
+    </span>
+    <span class="gain">
+      <b>"+{words.square_km(step.gain)}"</b>
+      <small>" to {words.percent(@reached, desk.views.spots)}"</small>
+    </span>
+    <button
+      class="small"
+      on.click={add()}
+      on.focus={@pointed_at = index}
+      on.blur={@pointed_at = none}
+    >
+      if @added == 1 { "Add" } else { "Add {@added}" }
+    </button>
+  </li>
+}
+
+fn side_of(listing: Listing) -> Side {
+  if listing.taken < desk.event { :before } else { :after }
+}
+
+view Leftovers() {
+  live hidden = desk.views.spots - advice.most_comparable(desk.views)
+
+  if desk.views.spots == 0 {
+    <p class="nothing">"There's no ground to fill."</p>
+  } else if @hidden > 0 {
+    <div class="leftovers">
+      <p>
+        "No usable scenes can fill {if @hidden == desk.views.spots { "the" } else { "the last" }} {words.square_km(@hidden)}."
+      </p>
+      <ul>
+        for tip in advice.advise(desk.scenes, desk.region, desk.event, desk.filters)
+            key tip.loosening {
+          <Tip tip={tip}/>
+        }
+      </ul>
+    </div>
+  } else if desk.steps.is_empty() {
+    <p class="done">
+      <Icon name={icons.circle_check}/>"No holes. Every cell is clear before and after."
+    </p>
+  }
+}
+
+view Tip(tip: Advice) {
+  <li>
+    <button
+      class="link"
+      on.click={
+        desk.set_filters(tip.filters)
+        desk.settle()
+        Window.focus("holes")
+      }
+    >
+      {wording(tip.loosening)}
+    </button>
+    <small>"+{words.square_km(tip.gain)}"</small>
+  </li>
+}
+
+fn wording(loosening: Loosening) -> Text {
+  match loosening {
+    :any_sharpness => "Allow coarser scenes"
+    :older => "Look {scene.max_days} days before"
+    :later => "Look {scene.max_days} days after"
+    :without_tracing => "Allow scenes that can't be traced"
+  }
+}
+
+pub view InUse() {
+  <section id="in-use" class="panel" aria-labelledby="in-use-title" tabindex="-1">
+    <header><h2 id="in-use-title">"Scenes in use"</h2></header>
+    if desk.in_use.is_empty() {
+      <p class="nothing">"There are none until there's a pair."</p>
+    }
+    <ul class="in-use">
+      for id in desk.in_use { <UsedScene listing={desk.scenes[id].listing}/> }
+    </ul>
+  </section>
+}
+
+view UsedScene(listing: Listing) {
+  live side = side_of(listing)
+  live is_alone = (if @side == :before { desk.used_before } else { desk.used_after }).size == 1
+
+  <li>
+    <span class="scenes"><SceneLine side={@side} listing={listing}/></span>
+    <small>{listing.permission.label}</small>
+    <button
+      class="ghost icon small"
+      aria-label="Remove {listing.name}"
+      disabled={@is_alone}
+      on.click={
+        desk.pick(desk.in_use.filter(id => id != listing.id))
+        Window.focus("in-use")
+      }
+    >
+      <Icon name={icons.x}/>
+    </button>
+  </li>
+}

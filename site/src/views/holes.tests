@@ -1,0 +1,79 @@
+import test_tabs { BrowserTab, css, open_tab }
+import ../model { Model }
+import ../pages { cells_drawn, expect_coverage }
+
+with test_tabs
+
+fn ids_named(tab: BrowserTab, known: Model, selector: Str) -> List<Int> {
+  tab.texts(css("{selector} .scene-line b")).map(name => {
+    known.scenes.find_where(it => it.listing.name == name) else panic("no scene has that name")
+  })
+}
+
+test "each suggestion gains what it says, where it says, until no hole is left" {
+  tab = open_tab("/")
+  known = Model(model.opening())
+  var ids = known.pairs()[0]
+  promised = tab.texts(css(".gain"))
+  expect promised.size == 4
+  for promise in promised {
+    larger = ids + ids_named(tab, known, ".steps li:first-child")
+    had = known.cells_seen(ids, true, true)
+    gained = known.cells_seen(larger, true, true).filter(cell => not had.has(cell))
+    expect promise == "+{model.square_km(gained.size)} to {known.percent(known.comparable(larger))}"
+    tab.hover(css(".steps li:first-child .gain"))
+    expect cells_drawn(tab, ".gains") == gained
+    tab.click(css(".steps li:first-child button"))
+    ids = larger
+    expect_coverage(tab, known, ids)
+  }
+
+  expect known.comparable(ids) == known.comparable(known.before + known.after)
+  expect ids_named(tab, known, ".in-use").sorted() == ids.sorted()
+  expect tab.is_visible("No holes. Every cell is clear before and after.")
+}
+
+test "a later step brings the earlier ones, and removing a scene opens its holes again" {
+  tab = open_tab("/")
+  known = Model(model.opening())
+  best = known.pairs()[0]
+  expect tab.is_disabled("Remove {known.name(best[0])}")
+    and tab.is_disabled("Remove {known.name(best[1])}")
+  added = ids_named(tab, known, ".steps li:nth-child(-n+2)")
+  tab.click("Add 2")
+  expect_coverage(tab, known, best + added)
+  tab.click("Remove {known.name(best[1])}")
+  expect_coverage(tab, known, [best[0]] + added)
+}
+
+test "a scene that a filter shuts out stops counting, and comes back with the filter" {
+  tab = open_tab("/")
+  var asked = model.opening()
+  known = Model(asked)
+  tab.click("Add 4")
+  ids = ids_named(tab, known, ".in-use")
+  tab.type("Days before", "56")
+  asked.filters.max_days_before = 56
+  expect ids_named(tab, known, ".in-use") == ids[1..]
+  expect_coverage(tab, Model(asked), ids)
+  tab.type("Days before", "60")
+  expect_coverage(tab, known, ids)
+}
+
+test "holes that can't be filled are measured, with the filter that would help" {
+  tab = open_tab("/")
+  var asked = model.opening()
+  tab.type("Days after", "3")
+  asked.filters.max_days_after = 3
+  strict = Model(asked)
+  asked.filters.max_days_after = 180
+  loose = Model(asked)
+  most = strict.comparable(strict.before + strict.after)
+  expect tab.is_visible(
+    "No usable scenes can fill the last {model.square_km(strict.cells.size - most)}."
+  )
+  expect tab.texts(css(".leftovers small"))
+    == ["+{model.square_km(loose.comparable(loose.before + loose.after) - most)}"]
+  tab.click("Look 180 days after")
+  expect tab.value("Days after") == "180" and tab.count(css(".leftovers")) == 0
+}
