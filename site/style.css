@@ -16,6 +16,7 @@
 .before, .lacks_before { --tone: var(--before) }
 .after, .lacks_after { --tone: var(--after) }
 .lacks_both { --tone: var(--neither) }
+.excluded { --tone: #8b949e }
 .comparable { --tone: var(--clear) }
 
 .app { max-width: 1560px; margin-inline: auto; padding: 0 20px 40px; font-variant-numeric: tabular-nums }

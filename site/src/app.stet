@@ -1,13 +1,16 @@
 import icons { Icon }
 import widgets/shortcuts { Command }
 import widgets/toasts
+import ./desk
 import ./outlining
+import ./views/catalog { Catalog }
 import ./views/controls { Controls }
 import ./views/holes { Holes, InUse }
+import ./views/inspection { MisleadingListing }
 import ./views/map { MapPanel }
 import ./views/pairs { Pairs }
 
-type Order = take_back | cancel
+type Order = take_back | cancel | compare
 
 live commands: List<Command<Order>> = if outlining.is_drawing {
   [
@@ -16,6 +19,8 @@ live commands: List<Command<Order>> = if outlining.is_drawing {
   ]
 } else if outlining.held is not none {
   [Command { id: :cancel, label: "Put the corner back", keys: "escape" }]
+} else if desk.inspected is not none {
+  [Command { id: :compare, label: "Go back to the comparison", keys: "escape" }]
 } else {
   []
 }
@@ -23,6 +28,7 @@ live commands: List<Command<Order>> = if outlining.is_drawing {
 fn run(order: Order) {
   match order {
     :take_back => outlining.take_back_corner()
+    :compare => desk.inspect(none)
     :cancel => outlining.cancel()
   }
 }
@@ -41,8 +47,9 @@ view Page() {
         <div class="stack">
           <MapPanel/>
         </div>
-        <div class="stack"><Pairs/><Holes/><InUse/></div>
+        <div class="stack"><Pairs/><Holes/><MisleadingListing/><InUse/></div>
       </div>
+      <Catalog/>
     </main>
     <toasts.ToastList/>
   </div>

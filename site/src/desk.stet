@@ -1,4 +1,5 @@
 // The mission that's open, and what follows from it. Views change it by the functions here.
+import ./entries { Entry }
 import ./mission { EventDate }
 import ./rules/area { Area }
 import ./rules/coverage
@@ -16,6 +17,9 @@ var current = mission.example(mission.first_seed)
 // The mission as it was before the gesture that's under way, if there is one.
 var settled = mission.example(mission.first_seed)
 
+// The id of a scene that's being looked at by itself.
+pub var inspected: Int? = none
+
 // Each part has a live value of its own, so that moving a corner doesn't remake the landscape.
 pub live seed = @current.seed
 pub live corners = @current.corners
@@ -28,6 +32,7 @@ pub live catalog = Archive(@valley)
 pub live scenes = @catalog.scenes_around(@event)
 pub live region = Area(@corners)
 pub live views = Survey(@scenes, @region, @event, @filters)
+pub live listed = @scenes.map(it => Entry(it, @catalog.captures[it.listing.id], @region, @event, @filters))
 pub live pairs = ranking.rank(@views)
 
 // The ids of the scenes in use. On each side, the first is the one from the chosen pair.
@@ -44,16 +49,18 @@ pub fn set_filters(chosen: Filters) { @current.filters = chosen }
 
 pub fn pick(ids: [Int]) {
   @current.picks = copy ids
+  @inspected = none
   settle()
 }
+
+pub fn inspect(id: Int?) { @inspected = id }
 
 pub fn reshape(outline: [Point]) { @current.corners = copy outline }
 
 // Scenes that were picked for one area say nothing about another.
 pub fn start_area(outline: [Point]) {
   @current.corners = copy outline
-  @current.picks = []
-  settle()
+  pick([])
 }
 
 pub fn settle() { @settled = @current }

@@ -17,6 +17,7 @@ pub live can_finish = (@draft?.size else 0) >= fewest_corners
 
 pub fn begin() {
   cancel()
+  desk.inspect(none)
   @draft = []
 }
 

@@ -5,9 +5,7 @@ import ../pages { cells_drawn, expect_coverage }
 with test_tabs
 
 fn ids_named(tab: BrowserTab, known: Model, selector: Str) -> List<Int> {
-  tab.texts(css("{selector} .scene-line b")).map(name => {
-    known.scenes.find_where(it => it.listing.name == name) else panic("no scene has that name")
-  })
+  tab.texts(css("{selector} .scene-line b")).map(name => known.id_of(name))
 }
 
 test "each suggestion gains what it says, where it says, until no hole is left" {

@@ -4,6 +4,7 @@ import ../desk
 import ../outlining
 import ../rules/grid
 import ./imagery { BareGround, Imagery }
+import ./inspection { InspectionBar }
 import ./outline { Draft, DraftBar, Handles }
 import ./overlay { Overlay, VillageNames }
 import ./summary { Legend, Summary }
@@ -13,39 +14,70 @@ const most_zoom = 5.0
 pub view MapPanel() {
   var zoom = Zoom.new()
   var marks_holes = true
+  live is_comparing = not outlining.is_drawing and desk.inspected is none
 
   // The divider's place is a percentage of the frame, so it stays in sight when the map is zoomed.
   var divider = 58
   live divider_on_map = (@zoom.x - 0.5 / @zoom.scale) * 100.0 + F64(@divider) / @zoom.scale
 
-  <section id="map" class="panel map-panel" aria-label="Map" tabindex="-1" on.keydown.enter={if event.target_is_self and outlining.can_finish { outlining.finish() }}>
-    <div class="heading">if outlining.is_drawing { <DraftBar/> } else { <Summary/> }</div>
+  <section
+    id="map"
+    class="panel map-panel"
+    aria-label="Map"
+    tabindex="-1"
+    on.keydown.enter={if event.target_is_self and outlining.can_finish { outlining.finish() }}
+  >
+    <div class="heading">
+      if outlining.is_drawing {
+        <DraftBar/>
+      } else if desk.inspected is some(id) {
+        <InspectionBar entry={desk.listed[id]}/>
+      } else {
+        <Summary/>
+      }
+    </div>
     <div class="frame">
       <Zoomable label="Landscape" zoom={edit @zoom} most={most_zoom}>
-        <div class="layers" style.--zoom="{@zoom.scale}">
-          <Imagery class="picture" ids={desk.used_before} label="Before the disaster"/>
-          <div class="picture" style.clip-path="inset(0 0 0 {@divider_on_map}%)">
-            <Imagery class="picture" ids={desk.used_after} label="After the disaster"/>
-          </div>
-          if outlining.draft is some(corners) {
-            <BareGround class="picture"/>
-            <VillageNames/>
-            <Draft corners={corners}/>
-          } else {
-            <Overlay scale={@zoom.scale} marks_holes={@marks_holes}/>
-            <VillageNames/>
-            <Handles/>
-          }
-        </div>
+        <Layers scale={@zoom.scale} divider={@divider_on_map} marks_holes={@marks_holes}/>
       </Zoomable>
-      if not outlining.is_drawing { <Divider place={edit @divider}/> }
+      if @is_comparing { <Divider place={edit @divider}/> }
       <ScaleBar scale={@zoom.scale}/>
     </div>
     <footer>
-      <Legend/>
-      <label><input type="checkbox" checked={edit @marks_holes}/>"Mark holes"</label>
+      if outlining.is_drawing {
+        <small>"Enter finishes, Backspace takes back a corner, and Escape gives up."</small>
+      } else {
+        if @is_comparing {
+          <Legend/>
+        } else {
+          <small>"Hatched ground is under cloud, or beyond the edge of this scene."</small>
+        }
+        <label><input type="checkbox" checked={edit @marks_holes}/>"Mark holes"</label>
+      }
     </footer>
   </section>
+}
+
+// The comparison stays painted under whatever else is shown, so that it comes back at once.
+view Layers(scale: F64, divider: F64, marks_holes: Bool) {
+  <div class="layers" style.--zoom="{scale}">
+    <Imagery class="picture" ids={desk.used_before} label="Before the disaster"/>
+    <div class="picture" style.clip-path="inset(0 0 0 {divider}%)">
+      <Imagery class="picture" ids={desk.used_after} label="After the disaster"/>
+    </div>
+    if outlining.draft is some(corners) {
+      <BareGround class="picture"/>
+      <VillageNames/>
+      <Draft corners={corners}/>
+    } else {
+      if desk.inspected is some(id) {
+        <Imagery class="picture" ids={[id]} label={desk.scenes[id].listing.name}/>
+      }
+      <Overlay scale={scale} marks_holes={marks_holes}/>
+      <VillageNames/>
+      <Handles/>
+    }
+  </div>
 }
 
 // The browser's own slider lies unseen over the handle, for its dragging and its keys.

@@ -10,12 +10,22 @@ const kinds_of_hole: List<Ground> = [:lacks_before, :lacks_after, :lacks_both]
 pub view Overlay(scale: F64, marks_holes: Bool) {
   <svg class="overlay" viewBox="0 0 {grid.width} {grid.height}">
     <path class="outside" d="M0 0H{grid.width}V{grid.height}H0Z{shapes.ring(desk.corners)}"/>
-    if marks_holes {
-      for ground in kinds_of_hole { <Hatching ground={ground} scale={scale}/> }
+    if desk.inspected is some(id) {
+      if marks_holes { <Hatching ground={lack_in(id)} path={hidden_in(id)} scale={scale}/> }
+    } else {
+      for ground in kinds_of_hole {
+        if marks_holes { <Hatching ground={ground} path={shapes.spots_where(desk.region, spot => desk.grounds[spot] == ground)} scale={scale}/> }
+      }
+      if holes.previewed_plan is some(plan) { <path class="gains" d={gains_of(plan)}/> }
     }
-    if holes.previewed_plan is some(plan) { <path class="gains" d={gains_of(plan)}/> }
     <path class="outline" d={shapes.ring(desk.corners)}/>
   </svg>
+}
+
+fn lack_in(id: Int) -> Ground { if desk.listed[id].days < 0 { :lacks_before } else { :lacks_after } }
+
+fn hidden_in(id: Int) -> Text {
+  shapes.blocks(desk.region.cells.filter(cell => not desk.scenes[id].clear.has(cell)))
 }
 
 fn gains_of(plan: [Int]) -> Text {
@@ -33,7 +43,7 @@ pub view VillageNames() {
   </svg>
 }
 
-view Hatching(ground: Ground, scale: F64) {
+view Hatching(ground: Ground, path: Str, scale: F64) {
   <g class="holes {ground.name}">
     <pattern
       id="hatch-{Int(ground)}"
@@ -42,12 +52,12 @@ view Hatching(ground: Ground, scale: F64) {
       patternUnits="userSpaceOnUse"
       patternTransform="rotate({hatch_angle(ground)}) scale({1.0 / scale})"
     >
-      <rect width="9" height="9" opacity="0.22"/>
-      <rect width="2.6" height="9"/>
+      <rect width="9" height="9" opacity="0.1"/>
+      <rect width="2" height="9"/>
     </pattern>
     <path
       fill="url(#hatch-{Int(ground)})"
-      d={shapes.spots_where(desk.region, spot => desk.grounds[spot] == ground)}
+      d={path}
     />
   </g>
 }

@@ -1,4 +1,5 @@
 // How figures are written.
+import ../entries { Entry }
 import ../rules/grid
 
 // This rounds down, so that "100%" always means that there are no holes.
@@ -30,3 +31,12 @@ pub fn timing(days: Int) -> Text {
 }
 
 expect [timing(-1), timing(0), timing(12)] == ["1 day before", "on the day", "12 days after"]
+
+// The class that gives a scene its color.
+pub fn tone(entry: Entry) -> Literal {
+  match entry.verdict {
+    :usable(:before) => "before"
+    :usable(:after) => "after"
+    :excluded(_) => "excluded"
+  }
+}
