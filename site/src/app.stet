@@ -1,6 +1,7 @@
 import icons { Icon }
 import widgets/shortcuts { Command }
 import widgets/toasts
+import widgets/tooltips
 import ./desk
 import ./outlining
 import ./views/catalog { Catalog }
@@ -9,6 +10,7 @@ import ./views/holes { Holes, InUse }
 import ./views/inspection { MisleadingListing }
 import ./views/map { MapPanel }
 import ./views/pairs { Pairs }
+import ./views/timeline { Timeline }
 
 type Order = take_back | cancel | compare
 
@@ -45,12 +47,13 @@ view Page() {
       <Controls/>
       <div class="workspace">
         <div class="stack">
-          <MapPanel/>
+          <MapPanel/><Timeline/>
         </div>
         <div class="stack"><Pairs/><Holes/><MisleadingListing/><InUse/></div>
       </div>
       <Catalog/>
     </main>
     <toasts.ToastList/>
+    <tooltips.Tooltips/>
   </div>
 }
