@@ -22,10 +22,6 @@
 .app { max-width: 1560px; margin-inline: auto; padding: 0 20px 40px; font-variant-numeric: tabular-nums }
 .app main { display: grid; grid-template-columns: minmax(0, 1fr); gap: 14px }
 
-.masthead { display: flex; align-items: center; gap: 6px 16px; min-height: 54px }
-.masthead h1 { display: flex; align-items: center; gap: 8px; margin: 0; font-size: 20px; white-space: nowrap }
-.masthead h1 svg { color: var(--clear) }
-.masthead p { margin: 0; color: var(--muted-foreground) }
 
 .workspace { display: grid; grid-template-columns: minmax(0, 1fr) 400px; gap: 14px; align-items: start }
 .workspace > .stack { gap: 14px }
@@ -49,5 +45,4 @@
 @media (max-width: 960px) {
   .app { padding-inline: 12px }
   .workspace { grid-template-columns: minmax(0, 1fr) }
-  .masthead p { display: none }
 }

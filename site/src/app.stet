@@ -1,53 +1,27 @@
-import icons { Icon }
-import widgets/shortcuts { Command }
+import widgets/shortcuts
 import widgets/toasts
 import widgets/tooltips
+import ./commands
 import ./desk
-import ./outlining
 import ./views/catalog { Catalog }
 import ./views/controls { Controls }
 import ./views/holes { Holes, InUse }
 import ./views/inspection { MisleadingListing }
 import ./views/map { MapPanel }
+import ./views/masthead { Masthead }
 import ./views/pairs { Pairs }
 import ./views/timeline { Timeline }
-
-type Order = take_back | cancel | compare
-
-live commands: List<Command<Order>> = if outlining.is_drawing {
-  [
-    Command { id: :take_back, label: "Take back a corner", keys: "backspace" },
-    Command { id: :cancel, label: "Stop drawing", keys: "escape" },
-  ]
-} else if outlining.held is not none {
-  [Command { id: :cancel, label: "Put the corner back", keys: "escape" }]
-} else if desk.inspected is not none {
-  [Command { id: :compare, label: "Go back to the comparison", keys: "escape" }]
-} else {
-  []
-}
-
-fn run(order: Order) {
-  match order {
-    :take_back => outlining.take_back_corner()
-    :compare => desk.inspect(none)
-    :cancel => outlining.cancel()
-  }
-}
 
 view Page() {
   var listener = shortcuts.Listener()
 
-  <div class="app dark" on.keydown={if @listener.press(event, @commands) is some(order) { run(order) }}>
-    <header class="masthead">
-      <h1><Icon name={icons.satellite}/>"Clear Views"</h1>
-      <p>"Find scenes that show the same ground before and after a disaster."</p>
-    </header>
+  <div class="app dark" on.keydown={if @listener.press(event, commands.available) is some(order) { commands.run(order) }}>
+    <Masthead/>
     <main>
       <Controls/>
       <div class="workspace">
         <div class="stack">
-          <MapPanel/><Timeline/>
+          <MapPanel key={desk.seed}/><Timeline/>
         </div>
         <div class="stack"><Pairs/><Holes/><MisleadingListing/><InUse/></div>
       </div>

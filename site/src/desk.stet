@@ -1,6 +1,9 @@
 // The mission that's open, and what follows from it. Views change it by the functions here.
+import extra/undo { History }
+import router
 import ./entries { Entry }
-import ./mission { EventDate }
+import ./link
+import ./mission { EventDate, Mission }
 import ./rules/area { Area }
 import ./rules/coverage
 import ./rules/grid { Point }
@@ -10,12 +13,19 @@ import ./rules/scene { Filters }
 import ./rules/suggestions
 import ./rules/survey { Survey }
 import ./world/archive { Archive }
-import ./world/landscape { Landscape }
+import ./world/landscape { Landscape, Seed }
 
-var current = mission.example(mission.first_seed)
+const first_mission = mission.example(mission.first_seed)
+
+pub var current: Mission = link.read(router.fragment()) else first_mission
 
 // The mission as it was before the gesture that's under way, if there is one.
-var settled = mission.example(mission.first_seed)
+var settled: Mission = @current
+var history = History<Mission>.new()
+
+pub live can_undo = @history.can_undo() or @current != @settled
+pub live can_redo = @history.can_redo() and @current == @settled
+pub live has_changed = @can_undo or @can_redo
 
 // The id of a scene that's being looked at by itself.
 pub var inspected: Int? = none
@@ -63,6 +73,36 @@ pub fn start_area(outline: [Point]) {
   pick([])
 }
 
-pub fn settle() { @settled = @current }
+pub fn open(opened: Mission) {
+  settle()
+  @current = opened
+  @inspected = none
+  settle()
+}
+
+// The date and the filters stay as they are.
+pub fn move_to_new_landscape() {
+  fresh = mission.example(Seed(1 + Random.below(landscape.last_seed)))
+  open(Mission { ..fresh, event: @event, filters: @filters })
+}
+
+// Ends a gesture, all of whose changes become one step to undo.
+pub fn settle() {
+  if @current == @settled { return }
+  @history.record(@settled)
+  @settled = @current
+}
 
 pub fn revert() { @current = @settled }
+
+pub fn undo() {
+  settle()
+  @history.undo(edit @settled)
+  revert()
+}
+
+pub fn redo() {
+  settle()
+  @history.redo(edit @settled)
+  revert()
+}

@@ -1,9 +1,11 @@
 // All that a coordinator chooses. Everything else on the page is worked out from it.
+import json { Json }
 import time { Date }
 import ./rules/grid { Point }
 import ./rules/scene { Filters }
 import ./world/landscape { Seed, Village }
 
+pub const fewest_corners = 3
 pub const first_year = 2000
 pub const last_year = 2099
 pub type EventDate = Date where first_year <= it.year <= last_year
@@ -16,6 +18,7 @@ pub data Mission {
   // The ids of the scenes that were chosen by hand. With none, the best pair is used.
   picks: List<Int> = [],
 }
+pub Mission is Json
 
 // This landscape opens the page, since it has holes to fill and a misleading listing to show.
 pub const first_seed = 38

@@ -1,10 +1,9 @@
 // Drawing a new outline, and reshaping the one that's there.
 import widgets/toasts
 import ./desk
+import ./mission { fewest_corners }
 import ./rules/area { Area }
 import ./rules/grid { Point }
-
-const fewest_corners = 3
 
 // The corners placed so far, while an outline is being drawn.
 pub var draft: List<Point>? = none

@@ -17,7 +17,7 @@ pub view Controls() {
       "Sharpness"
       <select
         value={@filters.max_pixel_cm}
-        on.change={desk.set_filters(Filters { ..@filters, max_pixel_cm: value })}
+        on.change={desk.set_filters(Filters { ..@filters, max_pixel_cm: value }); desk.settle()}
       >
         for satellite in Satellite.all {
           <option value="{satellite.pixel_cm}">
@@ -41,7 +41,7 @@ pub view Controls() {
         type="checkbox"
         role="switch"
         checked={@filters.must_allow_tracing}
-        on.change={desk.set_filters(Filters { ..@filters, must_allow_tracing: checked })}
+        on.change={desk.set_filters(Filters { ..@filters, must_allow_tracing: checked }); desk.settle()}
       />
       "Tracing allowed"
     </label>
@@ -51,15 +51,20 @@ pub view Controls() {
 // A date passes through other dates as it's typed. So the field keeps what it holds apart from the
 // mission, and if that turns out to be no good, the date from before the edit stands.
 view DateField() {
-  var typed: Date? = none
+  var typed: Date? = desk.event
   var before_edit: EventDate? = none
   live accepted = @typed.map(day => EventDate.of(day)) else none
 
+  // Undo or a link can change the date too, even in the middle of an edit.
   task follow_the_mission {
-    run while @before_edit is none
     restart on desk.event
 
+    if desk.event != (@accepted else @before_edit) { end_edit() }
+  }
+
+  fn end_edit() {
     @typed = desk.event
+    @before_edit = none
   }
 
   fn apply() {
@@ -76,7 +81,7 @@ view DateField() {
       max="{mission.last_year}-12-31"
       value={edit @typed}
       on.input={apply()}
-      on.blur={@before_edit = none}
+      on.blur={end_edit(); desk.settle()}
     />
     if @before_edit is not none and @accepted is none {
       <small role="alert">"Enter a date from {mission.first_year} to {mission.last_year}."</small>
@@ -93,7 +98,7 @@ view AgeLimit(side: scene.Side, days: scene.Days, on.pick: scene.Days) {
       min="1"
       max={scene.max_days}
       value={days}
-      on.input={on.pick(value)}
+      on.input={on.pick(value)} on.change={desk.settle()}
     />
   </label>
 }

@@ -2,7 +2,7 @@
 import extra/zoomable { Zoom, Zoomable }
 import ../desk
 import ../outlining
-import ../rules/grid
+import ../rules/grid { Point }
 import ./imagery { BareGround, Imagery }
 import ./inspection { InspectionBar }
 import ./outline { Draft, DraftBar, Handles }
@@ -19,6 +19,12 @@ pub view MapPanel() {
   // The divider's place is a percentage of the frame, so it stays in sight when the map is zoomed.
   var divider = 58
   live divider_on_map = (@zoom.x - 0.5 / @zoom.scale) * 100.0 + F64(@divider) / @zoom.scale
+
+  task find_a_distant_outline {
+    restart on desk.corners
+
+    if outlining.held is none and not desk.corners.any(corner => is_in_frame(corner, @zoom)) { @zoom = Zoom.new() }
+  }
 
   <section
     id="map"
@@ -56,6 +62,12 @@ pub view MapPanel() {
       }
     </footer>
   </section>
+}
+
+fn is_in_frame(point: Point, zoom: Zoom) -> Bool {
+  across = F64(point.x) / F64(grid.width) - zoom.x
+  down = F64(point.y) / F64(grid.height) - zoom.y
+  max(across.abs(), down.abs()) <= 0.5 / zoom.scale
 }
 
 // The comparison stays painted under whatever else is shown, so that it comes back at once.

@@ -137,3 +137,13 @@ test "a place can be chosen from the menu, even in the middle of drawing" {
   tab.click("The whole map")
   expect tab.has_text(css(".summary small"), "of 384.00 km²")
 }
+
+test "a zoomed map goes back to show a place that's out of sight" {
+  tab = open_tab("/")
+  tab.click("Zoom in")
+  tab.click("Zoom in")
+  wait(1s)
+  tab.click("Places")
+  tab.click("Around Osika")
+  expect tab.is_disabled("Zoom out")
+}

@@ -6,7 +6,8 @@ import extra/perlin { Noise }
 import ./geometry { Position, between, distance_to, heading, partway }
 import ./raster { Raster }
 
-pub type Seed = Int where 1 <= it <= 999_999
+pub const last_seed = 999_999
+pub type Seed = Int where 1 <= it <= last_seed
 
 pub data Village { name: Text, position: Position, radius: F64 }
 

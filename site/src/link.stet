@@ -1,0 +1,32 @@
+// A mission as the part of an address after its "#", so that it can be bookmarked or sent.
+import codec
+import json
+import ./mission { Mission }
+import ./world/archive { Satellite }
+
+pub fn write(shared: Mission) -> Text { codec.base64_url(json.encode(shared)) }
+
+// Anyone can write a link, so this refuses whatever the page's own controls couldn't have made.
+pub fn read(fragment: Str) -> Mission? {
+  bytes = try codec.from_base64_exact(fragment, codec.base64_url_safe)
+  shared = try json.try_decode<Mission>(try bytes.utf8())
+  is_sound = shared.corners.size >= mission.fewest_corners
+    and Satellite.all.any(satellite => satellite.pixel_cm == shared.filters.max_pixel_cm)
+    and Set.of(shared.picks).size == shared.picks.size
+  if is_sound { shared } else { none }
+}
+
+test "a link reads back as the mission that it was written from" {
+  shared = Mission { ..mission.example(7), picks: [3, 70] }
+  expect read(write(shared)) == shared
+}
+
+test "a damaged or doctored link is refused" {
+  good = mission.example(7)
+  expect read("") is none and read(write(good)[..40]) is none
+  expect read(write(Mission { ..good, corners: [] })) is none
+  expect read(write(Mission { ..good, picks: [3, 3] })) is none
+  for (from, to) in [("2026", "9999"), (":300", ":301"), (":60", ":0"), (`"seed":7`, `"seed":-7`)] {
+    expect read(codec.base64_url(json.encode(good).replace(from, to))) is none
+  }
+}

@@ -1,0 +1,48 @@
+// Keeps the address and the open mission in step.
+import browser
+import router
+import widgets/toasts
+import ./desk
+import ./link
+import ./outlining
+
+// The fragment that the page last wrote or opened, so that it isn't taken for a new link.
+var known_fragment = ""
+
+task open_links {
+  restart on router.fragment()
+
+  if router.fragment() == @known_fragment { return }
+  @known_fragment = router.fragment()
+  if link.read(@known_fragment) is some(shared) {
+    outlining.cancel()
+    desk.open(shared)
+  } else if not @known_fragment.is_empty() {
+    toasts.show("That link is damaged, so it wasn't opened.", kind: :error)
+  }
+}
+
+task keep_address {
+  run while desk.has_changed
+  restart on desk.current
+
+  // A drag makes many changes a second, and only the last one matters.
+  await sleep(200ms)
+  write_address()
+}
+
+fn write_address() {
+  @known_fragment = link.write(desk.current)
+  router.replace("#{@known_fragment}")
+}
+
+pub action copy_link() {
+  skip if running
+
+  write_address()
+  if await Clipboard.write("{window.origin}{router.url}") {
+    toasts.show("Copied a link to this area and these scenes.", kind: :success)
+  } else {
+    toasts.show("This browser wouldn't copy. The link is in the address bar.", kind: :warning)
+  }
+}
