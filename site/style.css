@@ -38,11 +38,16 @@
 .thumbnail { flex: none; width: 56px; height: 38px; shape-rendering: crispEdges }
 .thumbnail path { fill: var(--tone) }
 
-.scene-line { display: block; overflow: hidden; white-space: nowrap; text-overflow: ellipsis }
+.scene-line { display: block }
+.scene-line small { display: inline-block }
 .scene-line b { font-weight: 600 }
 .scene-line::before { content: ""; display: inline-block; width: 8px; height: 8px; margin-right: 6px; border-radius: 50%; background: var(--tone) }
 
 @media (max-width: 960px) {
   .app { padding-inline: 12px }
   .workspace { grid-template-columns: minmax(0, 1fr) }
+
+  /* In one column, the results come straight after the map. */
+  .workspace > .stack { display: contents }
+  .timeline { order: 1 }
 }

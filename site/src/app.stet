@@ -5,7 +5,8 @@ import ./commands
 import ./desk
 import ./views/catalog { Catalog }
 import ./views/controls { Controls }
-import ./views/holes { Holes, InUse }
+import ./views/holes { Holes }
+import ./views/in_use { InUse }
 import ./views/inspection { MisleadingListing }
 import ./views/map { MapPanel }
 import ./views/masthead { Masthead }
@@ -15,7 +16,12 @@ import ./views/timeline { Timeline }
 view Page() {
   var listener = shortcuts.Listener()
 
-  <div class="app dark" on.keydown={if @listener.press(event, commands.available) is some(order) { commands.run(order) }}>
+  <div
+    class="app dark"
+    on.keydown={
+      if @listener.press(event, commands.available) is some(order) { commands.run(order) }
+    }
+  >
     <Masthead/>
     <main>
       <Controls/>

@@ -62,3 +62,26 @@ test "the page says which side the filters have emptied" {
   tab.type("Days after", "180")
   expect tab.is_visible("No scene from before the disaster passes the filters.")
 }
+
+test "the scenes in use can be downloaded" {
+  tab = open_tab("/")
+  known = Model(model.opening())
+  tab.click("Download the list")
+  [file] = tab.downloads() else panic("there should be one file")
+  expect file.name == "scenes-2026-09-14.csv"
+  expect file.text().lines() == [
+    "scene,side,taken,pixel_cm,permission,clear_hectares_in_area",
+    "Plover 157,before,2026-07-19,300,Open license,{known.shown_by(known.id_of("Plover 157")) * 4}",
+    "Heron 174,after,2026-09-16,50,Free for relief,{known.shown_by(known.id_of("Heron 174")) * 4}",
+  ]
+}
+
+test "the page and its help fit a phone" {
+  tab = open_tab("/")
+  tab.resize(360, 740)
+  expect not tab.overflows_horizontally(css("html"))
+  tab.click("How it works")
+  expect tab.is_visible("What counts") and tab.bounding_box(css("dialog")).width <= 360.0
+  tab.click("Close")
+  expect not tab.is_visible("What counts")
+}

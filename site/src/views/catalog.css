@@ -1,4 +1,4 @@
-.catalog { --background: var(--card); display: grid; grid-template-columns: minmax(0, 1fr); gap: 6px }
+.catalog { background: none; display: grid; grid-template-columns: minmax(0, 1fr); gap: 6px }
 .catalog label { gap: 6px; margin: 0; font-size: 13px }
 .catalog .scene-line { color: var(--foreground); font-weight: 600 }
 .share { display: inline-flex; align-items: center; gap: 8px }

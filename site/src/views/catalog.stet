@@ -46,7 +46,7 @@ pub view Catalog() {
   live columns = [
     data_table.column("name", "Scene"),
     data_table.column("taken", "Taken"),
-    data_table.column("pixel_cm", "Sharpness", numeric: true),
+    data_table.column("pixel_cm", "Pixel size", numeric: true),
     data_table.column("listed_percent", "Listed as clear", numeric: true),
     data_table.column("cells", "Clear in your area", numeric: true),
     data_table.column("permission", "Permission"),

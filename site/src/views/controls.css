@@ -1,9 +1,9 @@
 .controls { display: flex; flex-wrap: wrap; align-items: end; gap: 10px 18px }
-.controls > label { flex: 1 1 150px; position: relative; gap: 3px; margin: 0; font-size: 13px; font-weight: 400; color: var(--muted-foreground) }
+.controls > label { flex: 1 1 140px; position: relative; gap: 3px; margin: 0; font-size: 13px; font-weight: 400; color: var(--muted-foreground) }
 .controls :is(input, select) { color: var(--foreground) }
 .controls b { color: var(--tone); font-weight: 600 }
-.controls > .tracing { flex: none; gap: 8px; align-items: center; min-height: 34px; color: var(--foreground) }
-.age input { width: 100%; height: 34px; margin: 0; accent-color: var(--tone) }
+.controls > .tracing { flex: none; gap: 8px; align-items: center; min-height: 32px; color: var(--foreground) }
+.age input { width: 100%; --primary: var(--tone); height: 32px; margin: 0; accent-color: var(--tone) }
 
 .event-date small {
   position: absolute;

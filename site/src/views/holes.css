@@ -1,4 +1,4 @@
-.steps li, .in-use li { display: flex; align-items: center; gap: 8px; min-height: 32px; margin-inline: -6px; padding: 1px 6px; border-radius: 8px }
+.steps li { display: flex; align-items: center; gap: 8px; min-height: 32px; margin-inline: -6px; padding: 1px 6px; border-radius: 8px }
 .steps li:hover { background: var(--muted) }
 .steps button { min-width: 56px }
 .scenes { flex: 1; min-width: 0 }

@@ -1,8 +1,8 @@
-// The scenes in use, and those that would fill the holes that they leave.
+// The scenes that would fill the holes, and what to try for any that are left.
 import icons { Icon }
 import ../desk
 import ../rules/advice { Advice, Loosening }
-import ../rules/scene { Listing, Side }
+import ../rules/scene
 import ../rules/suggestions { Step }
 import ./pairs { SceneLine }
 import ./words
@@ -43,7 +43,7 @@ view StepRow(index: Int, step: Step) {
   <li on.pointermove={@pointed_at = index} on.pointerleave={@pointed_at = none}>
     <span class="scenes">
       for listing in step.scenes key listing.id {
-        <SceneLine side={side_of(listing)} listing={listing}/>
+        <SceneLine listing={listing}/>
       }
     </span>
     <span class="gain">
@@ -59,10 +59,6 @@ view StepRow(index: Int, step: Step) {
       if @added == 1 { "Add" } else { "Add {@added}" }
     </button>
   </li>
-}
-
-fn side_of(listing: Listing) -> Side {
-  if listing.taken < desk.event { :before } else { :after }
 }
 
 view Leftovers() {
@@ -112,37 +108,4 @@ fn wording(loosening: Loosening) -> Text {
     :later => "Look {scene.max_days} days after"
     :without_tracing => "Allow scenes that can't be traced"
   }
-}
-
-pub view InUse() {
-  <section id="in-use" class="panel" aria-labelledby="in-use-title" tabindex="-1">
-    <header><h2 id="in-use-title">"Scenes in use"</h2></header>
-    if desk.in_use.is_empty() {
-      <p class="nothing">"There are none until there's a pair."</p>
-    }
-    <ul class="in-use">
-      for id in desk.in_use { <UsedScene listing={desk.scenes[id].listing}/> }
-    </ul>
-  </section>
-}
-
-view UsedScene(listing: Listing) {
-  live side = side_of(listing)
-  live is_alone = (if @side == :before { desk.used_before } else { desk.used_after }).size == 1
-
-  <li>
-    <span class="scenes"><SceneLine side={@side} listing={listing}/></span>
-    <small>{listing.permission.label}</small>
-    <button
-      class="ghost icon small"
-      aria-label="Remove {listing.name}"
-      disabled={@is_alone}
-      on.click={
-        desk.pick(desk.in_use.filter(id => id != listing.id))
-        Window.focus("in-use")
-      }
-    >
-      <Icon name={icons.x}/>
-    </button>
-  </li>
 }

@@ -4,7 +4,7 @@ h1 :global(svg) { color: var(--clear) }
 .masthead > p { margin: 0; color: var(--muted-foreground) }
 .tools { display: flex; margin-inline-start: auto }
 
-@media (max-width: 1120px) {
+@media (max-width: 1260px) {
   .masthead { column-gap: 0; padding-block: 6px 12px }
   .masthead > p { order: 1; width: 100% }
 }

@@ -59,8 +59,8 @@ view PairRow(place: Int, pair: Pair) {
       <span class="place">"{place}"</span>
       <Thumbnail grounds={coverage.cover(desk.views, @ids)}/>
       <span class="scenes">
-        <SceneLine side={:before} listing={pair.before}/>
-        <SceneLine side={:after} listing={pair.after}/>
+        <SceneLine listing={pair.before}/>
+        <SceneLine listing={pair.after}/>
       </span>
       <span class="score">
         <b>{words.percent(pair.cells, desk.views.spots)}</b>
@@ -70,11 +70,14 @@ view PairRow(place: Int, pair: Pair) {
   </li>
 }
 
-pub view SceneLine(side: Side, listing: Listing) {
-  <span class="scene-line {side.name}">
-    <span class="sr-only">"{side.name}: "</span>
+pub view SceneLine(listing: Listing) {
+  live side: Side = if listing.taken < desk.event { :before } else { :after }
+
+  <span class="scene-line {@side.name}">
+    <span class="sr-only">"{@side.name}: "</span>
     <b>{listing.name}</b>
-    <small>" {locale.date(listing.taken, :month_and_day)} · {words.pixel(listing.pixel_cm)}"</small>
+    " "
+    <small>"{locale.date(listing.taken, :month_and_day)} · {words.pixel(listing.pixel_cm)}"</small>
   </span>
 }
 

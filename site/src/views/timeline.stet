@@ -20,7 +20,7 @@ pub view Timeline() {
   live nearby =
     desk.listed.filter(entry => @first_day < entry.days < @last_day).sorted_by(entry => entry.days)
 
-  <section class="panel" aria-labelledby="timeline-title">
+  <section class="panel timeline" aria-labelledby="timeline-title">
     <header>
       <h2 id="timeline-title">"Clear ground in your area, day by day"</h2>
       <small>"Ringed scenes are in use, and hollow ones are filtered out"</small>
