@@ -1,6 +1,6 @@
 // The mission that's open, and what follows from it. Views change it by the functions here.
-import extra/undo { History }
 import router
+import extra/undo { History }
 import ./entries { Entry }
 import ./link
 import ./mission { EventDate, Mission }
@@ -42,7 +42,10 @@ pub live catalog = Archive(@valley)
 pub live scenes = @catalog.scenes_around(@event)
 pub live region = Area(@corners)
 pub live views = Survey(@scenes, @region, @event, @filters)
-pub live listed = @scenes.map(it => Entry(it, @catalog.captures[it.listing.id], @region, @event, @filters))
+
+pub live listed =
+  @scenes.map(it => Entry(it, @catalog.captures[it.listing.id], @region, @event, @filters))
+
 pub live pairs = ranking.rank(@views)
 
 // The ids of the scenes in use. On each side, the first is the one from the chosen pair.

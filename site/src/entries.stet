@@ -17,7 +17,13 @@ pub data Entry {
   cells: Int,
 }
 
-pub fn Entry.new(scene: Scene, capture: Capture, area: Area, event: Date, filters: Filters) -> Entry {
+pub fn Entry.new(
+  scene: Scene,
+  capture: Capture,
+  area: Area,
+  event: Date,
+  filters: Filters,
+) -> Entry {
   Entry {
     listing: scene.listing,
     days: scene.listing.days_from(event),
@@ -34,7 +40,12 @@ const telling_shortfall = 30
 
 // The usable scene whose listing most overstates what it shows of the area. It has to take in the
 // whole outline, so that its clouds are to blame and not its edge.
-pub fn most_misleading(entries: [Entry], captures: [Capture], corners: [Point], spots: Int) -> Entry? {
+pub fn most_misleading(
+  entries: [Entry],
+  captures: [Capture],
+  corners: [Point],
+  spots: Int,
+) -> Entry? {
   if spots == 0 { return none }
   suspects = entries.filter(entry => {
     outline = captures[entry.listing.id].outline
@@ -43,6 +54,7 @@ pub fn most_misleading(entries: [Entry], captures: [Capture], corners: [Point], 
       and entry.shortfall(spots) >= telling_shortfall
       and corners.all(corner => geometry.holds(outline, F64(corner.x), F64(corner.y)))
   })
+
   suspects.max_by(entry => entry.shortfall(spots))
 }
 

@@ -18,6 +18,7 @@ pub data Mission {
   // The ids of the scenes that were chosen by hand. With none, the best pair is used.
   picks: List<Int> = [],
 }
+
 pub Mission is Json
 
 // This landscape opens the page, since it has holes to fill and a misleading listing to show.
@@ -48,5 +49,8 @@ pub fn outline_round(village: Village) -> List<Point> {
 }
 
 pub const whole_map: List<Point> = [
-  Point { x: 0, y: 0 }, Point { x: grid.width, y: 0 }, Point { x: grid.width, y: grid.height }, Point { x: 0, y: grid.height },
+  Point { x: 0, y: 0 },
+  Point { x: grid.width, y: 0 },
+  Point { x: grid.width, y: grid.height },
+  Point { x: 0, y: grid.height },
 ]

@@ -7,7 +7,13 @@ import ./rules/scene { Scene }
 import ./world/archive { Archive }
 import ./world/landscape { Landscape }
 
-pub data Model { cells: List<Int>, scenes: List<Scene>, covered: List<Int>, before: List<Int>, after: List<Int> }
+pub data Model {
+  cells: List<Int>,
+  scenes: List<Scene>,
+  covered: List<Int>,
+  before: List<Int>,
+  after: List<Int>,
+}
 
 pub fn opening() -> Mission { mission.example(mission.first_seed) }
 
@@ -23,7 +29,13 @@ pub fn Model.new(asked: Mission) -> Model {
     if 1 <= days <= asked.filters.max_days_after { after.push(id) }
   }
 
-  Model { covered: passes.captures.map(it => it.covered), cells: Area(asked.corners).cells.map(cell => Int(cell)), scenes, before, after }
+  Model {
+    covered: passes.captures.map(it => it.covered),
+    cells: Area(asked.corners).cells.map(cell => Int(cell)),
+    scenes,
+    before,
+    after,
+  }
 }
 
 pub fn Model.name(self, id: Int) -> Text { @scenes[id].listing.name }
@@ -41,7 +53,9 @@ pub fn Model.comparable(self, ids: [Int]) -> Int { @cells_seen(ids, true, true).
 
 pub fn Model.shown_by(self, id: Int) -> Int { @cells.count(cell => @sees([id], cell)) }
 
-pub fn Model.listed_percent(self, id: Int) -> Int { @scenes[id].clear.list().size * 100 / @covered[id] }
+pub fn Model.listed_percent(self, id: Int) -> Int {
+  @scenes[id].clear.list().size * 100 / @covered[id]
+}
 
 pub fn Model.id_of(self, name: Str) -> Int {
   @scenes.find_where(it => it.listing.name == name) else panic("no scene has that name")

@@ -20,8 +20,13 @@ pub fn expect_ranking(tab: BrowserTab, asked: Mission) {
 pub fn expect_coverage(tab: BrowserTab, known: Model, ids: [Int]) {
   cells = known.comparable(ids)
   expect tab.texts(css(".summary b")) == [known.percent(cells)]
-  expect tab.texts(css(".summary small")) == ["{model.square_km(cells)} of {model.square_km(known.cells.size)}"]
-  (before, after, both) = (known.cells_seen(ids, false, true), known.cells_seen(ids, true, false), known.cells_seen(ids, false, false))
+  expect tab.texts(css(".summary small"))
+    == ["{model.square_km(cells)} of {model.square_km(known.cells.size)}"]
+  (before, after, both) = (
+    known.cells_seen(ids, false, true),
+    known.cells_seen(ids, true, false),
+    known.cells_seen(ids, false, false),
+  )
   expect tab.texts(css(".legend li")) == [
     "Clear in both {model.square_km(cells)}",
     "Hidden before {model.square_km(before.size)}",

@@ -45,7 +45,10 @@ pub fn paint(landscape: Landscape) -> Sheet {
 pub fn villages(landscape: Landscape) -> Sheet {
   var rng = random.stream(landscape.seed, 3)
   roofs_and_streets = Sheet(full_scale)
-  for village in landscape.villages { paint_village(roofs_and_streets, village, landscape, edit rng) }
+  for village in landscape.villages {
+    paint_village(roofs_and_streets, village, landscape, edit rng)
+  }
+
   roofs_and_streets
 }
 

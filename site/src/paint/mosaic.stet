@@ -13,12 +13,19 @@ import ./sheet { Color, Sheet }
 import ./sky
 
 // What every picture of one landscape is made from.
-pub type Studio { pub readonly seed: Int, pub readonly ground: Sheet, villages: Sheet, heights: Raster, billows: Billows }
+pub type Studio {
+  pub readonly seed: Int,
+  pub readonly ground: Sheet,
+  villages: Sheet,
+  heights: Raster,
+  billows: Billows,
+}
 
 pub fn Studio.new(landscape: Landscape) -> Studio {
   Studio {
     seed: landscape.seed,
-    ground: ground.paint(landscape), villages: ground.villages(landscape),
+    ground: ground.paint(landscape),
+    villages: ground.villages(landscape),
     heights: landscape.heights,
     billows: Billows(1),
   }
@@ -97,6 +104,11 @@ fn Studio.flood(self, days: Int) -> Sheet {
     }
 
     depth = min((level - height) / 2.5, 1.0)
-    Color { red: mix(128.0, 52.0, depth), green: mix(160.0, 112.0, depth), blue: mix(158.0, 142.0, depth), opacity: 205.0 }
+    Color {
+      red: mix(128.0, 52.0, depth),
+      green: mix(160.0, 112.0, depth),
+      blue: mix(158.0, 142.0, depth),
+      opacity: 205.0,
+    }
   })
 }

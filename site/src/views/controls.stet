@@ -17,7 +17,10 @@ pub view Controls() {
       "Sharpness"
       <select
         value={@filters.max_pixel_cm}
-        on.change={desk.set_filters(Filters { ..@filters, max_pixel_cm: value }); desk.settle()}
+        on.change={
+          desk.set_filters(Filters { ..@filters, max_pixel_cm: value })
+          desk.settle()
+        }
       >
         for satellite in Satellite.all {
           <option value="{satellite.pixel_cm}">
@@ -41,7 +44,10 @@ pub view Controls() {
         type="checkbox"
         role="switch"
         checked={@filters.must_allow_tracing}
-        on.change={desk.set_filters(Filters { ..@filters, must_allow_tracing: checked }); desk.settle()}
+        on.change={
+          desk.set_filters(Filters { ..@filters, must_allow_tracing: checked })
+          desk.settle()
+        }
       />
       "Tracing allowed"
     </label>
@@ -81,7 +87,10 @@ view DateField() {
       max="{mission.last_year}-12-31"
       value={edit @typed}
       on.input={apply()}
-      on.blur={end_edit(); desk.settle()}
+      on.blur={
+        end_edit()
+        desk.settle()
+      }
     />
     if @before_edit is not none and @accepted is none {
       <small role="alert">"Enter a date from {mission.first_year} to {mission.last_year}."</small>
@@ -98,7 +107,8 @@ view AgeLimit(side: scene.Side, days: scene.Days, on.pick: scene.Days) {
       min="1"
       max={scene.max_days}
       value={days}
-      on.input={on.pick(value)} on.change={desk.settle()}
+      on.input={on.pick(value)}
+      on.change={desk.settle()}
     />
   </label>
 }

@@ -9,19 +9,31 @@ pub view Help(on.close) {
       "This one splits your area into cells of 200 m, and counts those that you could really compare."
     </p>
     <ol>
-      <li><b>"Outline the area."</b>" Draw it, or drag its corners. Drag a white dot to add a corner, and double-click a corner to remove it. A corner also takes the arrow keys and Delete."</li>
-      <li><b>"Enter the date, and set the filters."</b>" Sharpness is the width of the ground in one pixel."</li>
+      <li>
+        <b>"Outline the area."</b>
+        " Draw it, or drag its corners. Drag a white dot to add a corner, and double-click a corner to remove it. A corner also takes the arrow keys and Delete."
+      </li>
+      <li>
+        <b>"Enter the date, and set the filters."</b>
+        " Sharpness is the width of the ground in one pixel."
+      </li>
       <li><b>"Choose a pair."</b>" Slide the divider across the map to see what changed."</li>
       <li><b>"Fill the holes."</b>" Point at a suggestion to see the ground that it would add."</li>
     </ol>
     <h3>"What counts"</h3>
     <ul>
-      <li>"A cell counts if it's clear in a scene from before and in one from after. It's hidden if any of it is under cloud or beyond the scene's edge."</li>
+      <li>
+        "A cell counts if it's clear in a scene from before and in one from after. It's hidden if any of it is under cloud or beyond the scene's edge."
+      </li>
       <li>"A cell counts once, however many scenes show it."</li>
       <li>"Clouds outside your outline make no difference to the ranking."</li>
-      <li>"A scene from the day of the disaster isn't used, since it could be from either side."</li>
+      <li>
+        "A scene from the day of the disaster isn't used, since it could be from either side."
+      </li>
     </ul>
-    <p class="muted">"The landscape, the satellites and the weather are made up. So is the flood, which comes on whichever day you enter."</p>
+    <p class="muted">
+      "The landscape, the satellites and the weather are made up. So is the flood, which comes on whichever day you enter."
+    </p>
     <footer><button class="primary" on.click={on.close()}>"Close"</button></footer>
   </dialog.Dialog>
 }

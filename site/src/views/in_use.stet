@@ -10,9 +10,13 @@ pub view InUse() {
   <section id="in-use" class="panel" aria-labelledby="in-use-title" tabindex="-1">
     <header>
       <h2 id="in-use-title">"Scenes in use"</h2>
-      if not desk.in_use.is_empty() { <button class="link" on.click={download()}>"Download the list"</button> }
+      if not desk.in_use.is_empty() {
+        <button class="link" on.click={download()}>"Download the list"</button>
+      }
     </header>
-    if desk.in_use.is_empty() { <p class="nothing">"There are none until there's a pair."</p> }
+    if desk.in_use.is_empty() {
+      <p class="nothing">"There are none until there's a pair."</p>
+    }
     <ul class="in-use">
       for id in desk.in_use { <UsedScene listing={desk.scenes[id].listing}/> }
     </ul>
@@ -20,7 +24,9 @@ pub view InUse() {
 }
 
 fn download() {
-  Files.download(File([report.as_csv(desk.in_use.map(id => desk.listed[id]))], "scenes-{desk.event}.csv"))
+  Files.download(
+    File([report.as_csv(desk.in_use.map(id => desk.listed[id]))], "scenes-{desk.event}.csv")
+  )
 }
 
 view UsedScene(listing: Listing) {
@@ -34,6 +40,13 @@ view UsedScene(listing: Listing) {
   <li>
     <SceneLine listing={listing}/>
     <small class.warning={not listing.permission.allows_tracing}>{listing.permission.label}</small>
-    <button class="ghost icon small" aria-label="Remove {listing.name}" disabled={@is_alone} on.click={remove()}><Icon name={icons.x}/></button>
+    <button
+      class="ghost icon small"
+      aria-label="Remove {listing.name}"
+      disabled={@is_alone}
+      on.click={remove()}
+    >
+      <Icon name={icons.x}/>
+    </button>
   </li>
 }

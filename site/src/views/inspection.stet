@@ -17,22 +17,41 @@ pub view InspectionBar(entry: Entry) {
   <div class="inspection {words.tone(entry)}">
     <b>{words.percent(entry.cells, desk.views.spots)}</b>
     <p role="status">
-      <span>"of your area is clear in {entry.listing.name}, listed as {entry.listed_percent}% clear"</span>
-      <small>"{locale.date(entry.listing.taken)} · {words.timing(entry.days)} · {words.pixel(entry.listing.pixel_cm)} · {entry.listing.permission.label}"</small>
+      <span>
+        "of your area is clear in {entry.listing.name}, listed as {entry.listed_percent}% clear"
+      </span>
+      <small>
+        "{locale.date(entry.listing.taken)} · {words.timing(entry.days)} · {words.pixel(entry.listing.pixel_cm)} · {entry.listing.permission.label}"
+      </small>
     </p>
     if entry.verdict is :excluded(reason) {
       <span class="badge warning">{reason.label}</span>
     } else if desk.in_use.has(entry.listing.id) {
       <span class="badge success">"In use"</span>
     } else if not desk.in_use.is_empty() {
-      <button on.click={desk.pick(desk.in_use + [entry.listing.id]); Window.focus("map")}>"Use this scene"</button>
+      <button
+        on.click={
+          desk.pick(desk.in_use + [entry.listing.id])
+          Window.focus("map")
+        }
+      >
+        "Use this scene"
+      </button>
     }
-    <button on.click={desk.inspect(none); Window.focus("map")}><Icon name={icons.arrow_left}/>"Back"</button>
+    <button
+      on.click={
+        desk.inspect(none)
+        Window.focus("map")
+      }
+    >
+      <Icon name={icons.arrow_left}/>"Back"
+    </button>
   </div>
 }
 
 pub view MisleadingListing() {
-  if entries.most_misleading(desk.listed, desk.catalog.captures, desk.corners, desk.views.spots) is some(entry) {
+  if entries.most_misleading(desk.listed, desk.catalog.captures, desk.corners, desk.views.spots)
+      is some(entry) {
     <aside class="panel misleading">
       <Icon name={icons.cloud_alert}/>
       <p>

@@ -23,7 +23,9 @@ pub view MapPanel() {
   task find_a_distant_outline {
     restart on desk.corners
 
-    if outlining.held is none and not desk.corners.any(corner => is_in_frame(corner, @zoom)) { @zoom = Zoom.new() }
+    if outlining.held is none and not desk.corners.any(corner => is_in_frame(corner, @zoom)) {
+      @zoom = Zoom.new()
+    }
   }
 
   <section

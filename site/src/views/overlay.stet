@@ -11,10 +11,18 @@ pub view Overlay(scale: F64, marks_holes: Bool) {
   <svg class="overlay" viewBox="0 0 {grid.width} {grid.height}">
     <path class="outside" d="M0 0H{grid.width}V{grid.height}H0Z{shapes.ring(desk.corners)}"/>
     if desk.inspected is some(id) {
-      if marks_holes { <Hatching ground={lack_in(id)} path={hidden_in(id)} scale={scale}/> }
+      if marks_holes {
+        <Hatching ground={lack_in(id)} path={hidden_in(id)} scale={scale}/>
+      }
     } else {
       for ground in kinds_of_hole {
-        if marks_holes { <Hatching ground={ground} path={shapes.spots_where(desk.region, spot => desk.grounds[spot] == ground)} scale={scale}/> }
+        if marks_holes {
+          <Hatching
+            ground={ground}
+            path={shapes.spots_where(desk.region, spot => desk.grounds[spot] == ground)}
+            scale={scale}
+          />
+        }
       }
       if holes.previewed_plan is some(plan) { <path class="gains" d={gains_of(plan)}/> }
     }
@@ -22,7 +30,9 @@ pub view Overlay(scale: F64, marks_holes: Bool) {
   </svg>
 }
 
-fn lack_in(id: Int) -> Ground { if desk.listed[id].days < 0 { :lacks_before } else { :lacks_after } }
+fn lack_in(id: Int) -> Ground {
+  if desk.listed[id].days < 0 { :lacks_before } else { :lacks_after }
+}
 
 fn hidden_in(id: Int) -> Text {
   shapes.blocks(desk.region.cells.filter(cell => not desk.scenes[id].clear.has(cell)))
@@ -30,7 +40,10 @@ fn hidden_in(id: Int) -> Text {
 
 fn gains_of(plan: [Int]) -> Text {
   then = coverage.cover(desk.views, plan)
-  shapes.spots_where(desk.region, spot => then[spot] == :comparable and desk.grounds[spot] != :comparable)
+  shapes.spots_where(
+    desk.region,
+    spot => then[spot] == :comparable and desk.grounds[spot] != :comparable,
+  )
 }
 
 pub view VillageNames() {
@@ -55,10 +68,7 @@ view Hatching(ground: Ground, path: Str, scale: F64) {
       <rect width="9" height="9" opacity="0.1"/>
       <rect width="2" height="9"/>
     </pattern>
-    <path
-      fill="url(#hatch-{Int(ground)})"
-      d={path}
-    />
+    <path fill="url(#hatch-{Int(ground)})" d={path}/>
   </g>
 }
 

@@ -1,0 +1,64 @@
+// What a coordinator relies on, stated in terms of the catalog's own scenes and the map's cells, so
+// that it doesn't depend on how a Survey is put together.
+import time { Date }
+import ./area { Area }
+import ./coverage { is_comparable }
+import ./scene { Filters, Scene, Side }
+import ./survey { Survey }
+
+spec fn is_clear_on(
+  side: Side,
+  cell: Int,
+  scenes: [Scene],
+  plan: [Int],
+  event: Date,
+  filters: Filters,
+) -> Bool {
+  any scene in scenes {
+    plan.has(scene.listing.id)
+      and scene.listing.judge(event, filters) == :usable(side)
+      and scene.clear.has(cell)
+  }
+}
+
+// A cell counts if, and only if, it's clear in a usable scene of the plan on each side.
+pub proof fn comparable_means_clear_on_both_sides(
+  scenes: [Scene],
+  area: Area,
+  event: Date,
+  filters: Filters,
+  plan: [Int],
+  spot: Int,
+) {
+  require 0 <= spot < area.cells.size
+  claim is_comparable(Survey(scenes, area, event, filters), plan, spot)
+    == (is_clear_on(:before, area.cells[spot], scenes, plan, event, filters)
+      and is_clear_on(:after, area.cells[spot], scenes, plan, event, filters))
+}
+
+// Volunteers who need to trace are never sent to ground that they can only see, on either side of
+// the disaster, in a scene that forbids it.
+pub proof fn counted_ground_can_be_traced(
+  scenes: [Scene],
+  area: Area,
+  event: Date,
+  filters: Filters,
+  plan: [Int],
+  spot: Int,
+) {
+  require 0 <= spot < area.cells.size and filters.must_allow_tracing
+  require is_comparable(Survey(scenes, area, event, filters), plan, spot)
+  claim any scene in scenes {
+    scene.listing.taken < event and lets_trace(scene, area.cells[spot], plan)
+  }
+
+  claim any scene in scenes {
+    scene.listing.taken > event and lets_trace(scene, area.cells[spot], plan)
+  }
+
+  comparable_means_clear_on_both_sides(scenes, area, event, filters, plan, spot)
+}
+
+spec fn lets_trace(scene: Scene, cell: Int, plan: [Int]) -> Bool {
+  plan.has(scene.listing.id) and scene.listing.permission != :view_only and scene.clear.has(cell)
+}
