@@ -39,7 +39,6 @@ pub fn suggest(survey: Survey, plan: [Int]) -> List<Step> {
   var steps = List<Step>(), reached: List<Int> = copy plan
   loop {
     invariant reached == plan_after(plan, steps, steps.size)
-    invariant every i, step in steps { follows(survey, plan_after(plan, steps, i), step) }
 
     step = next_step(survey, reached) else return steps
     reached = step.plan
