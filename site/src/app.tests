@@ -56,6 +56,7 @@ test "the page says which side the filters have emptied" {
   tab = open_tab("/")
   tab.type("Days after", "1")
   expect tab.is_visible("No scene from after the disaster passes the filters.")
+  expect tab.texts(css(".summary b")) == ["0%"] and tab.count(css(".holes, .legend")) == 0
   tab.type("Sharpness", "30 cm or sharper")
   tab.type("Days before", "1")
   expect tab.is_visible("No scene passes the filters.")

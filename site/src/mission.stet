@@ -48,9 +48,12 @@ pub fn outline_round(village: Village) -> List<Point> {
   )
 }
 
+// This stops just short of the edges, which keeps its corners within reach and loses no cell.
+const inset = 4
+
 pub const whole_map: List<Point> = [
-  Point { x: 0, y: 0 },
-  Point { x: grid.width, y: 0 },
-  Point { x: grid.width, y: grid.height },
-  Point { x: 0, y: grid.height },
+  Point { x: inset, y: inset },
+  Point { x: grid.width - inset, y: inset },
+  Point { x: grid.width - inset, y: grid.height - inset },
+  Point { x: inset, y: grid.height - inset },
 ]

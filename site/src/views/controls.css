@@ -1,5 +1,5 @@
-.controls { display: flex; flex-wrap: wrap; align-items: end; gap: 10px 18px }
-.controls > label { flex: 1 1 140px; position: relative; gap: 3px; margin: 0; font-size: 13px; font-weight: 400; color: var(--muted-foreground) }
+.controls { display: flex; flex-wrap: wrap; align-items: end; gap: 10px 16px }
+.controls > label { flex: 1 1 130px; position: relative; gap: 3px; margin: 0; font-size: 13px; font-weight: 400; color: var(--muted-foreground) }
 .controls :is(input, select) { color: var(--foreground) }
 .controls b { color: var(--tone); font-weight: 600 }
 .controls > .tracing { flex: none; gap: 8px; align-items: center; min-height: 32px; color: var(--foreground) }

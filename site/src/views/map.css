@@ -36,4 +36,4 @@ footer label { gap: 6px; margin: 0; font-size: 13px }
 
 /* Lines and lettering are sized in --unit, so they look the same at any zoom, and on a phone. */
 .layers { --unit: calc(1px / var(--zoom)) }
-@container (max-width: 600px) { .layers { --unit: calc(1.8px / var(--zoom)) } }
+@container (max-width: 480px) { .layers { --unit: calc(1.8px / var(--zoom)) } }

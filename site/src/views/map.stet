@@ -54,6 +54,8 @@ pub view MapPanel() {
     <footer>
       if outlining.is_drawing {
         <small>"Enter finishes, Backspace takes back a corner, and Escape gives up."</small>
+      } else if @is_comparing and desk.in_use.is_empty() {
+        <small>"There's no pair to compare, so the map shows no imagery."</small>
       } else {
         if @is_comparing {
           <Legend/>

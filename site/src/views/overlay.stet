@@ -14,7 +14,7 @@ pub view Overlay(scale: F64, marks_holes: Bool) {
       if marks_holes {
         <Hatching ground={lack_in(id)} path={hidden_in(id)} scale={scale}/>
       }
-    } else {
+    } else if not desk.in_use.is_empty() {
       for ground in kinds_of_hole {
         if marks_holes {
           <Hatching

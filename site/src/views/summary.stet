@@ -24,6 +24,7 @@ pub view Summary() {
       </p>
       <div class="bar" aria-hidden="true">
         for ground in Ground.all {
+          if desk.in_use.is_empty() { continue }
           <i class="{ground.name}" style.flex-grow="{cells_that_are(ground)}"></i>
         }
       </div>
