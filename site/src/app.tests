@@ -6,6 +6,7 @@ import ./pages { expect_ranking }
 with test_tabs
 
 test "the page opens on an example, with its best pair chosen" {
+  set_time_limit(2m)
   tab = open_tab("/")
   expect_ranking(tab, model.opening())
   expect tab.texts(css(".pair[aria-pressed=true] .place")) == ["1"]
@@ -14,6 +15,7 @@ test "the page opens on an example, with its best pair chosen" {
 }
 
 test "more pairs are shown on request" {
+  set_time_limit(2m)
   tab = open_tab("/")
   known = Model(model.opening())
   tab.click("Show more of the {known.pairs().size} pairs")
@@ -24,6 +26,7 @@ test "more pairs are shown on request" {
 }
 
 test "the date and each filter change the ranking" {
+  set_time_limit(2m)
   tab = open_tab("/")
   var asked = model.opening()
   tab.type("Date of the disaster", "2027-01-08")
@@ -43,6 +46,7 @@ test "the date and each filter change the ranking" {
 }
 
 test "a date that's out of range is explained, and changes nothing" {
+  set_time_limit(2m)
   tab = open_tab("/")
   tab.type(css("input[type=date]"), "1999-01-08")
   expect tab.is_visible("Enter a date from 2000 to 2099.")
@@ -53,6 +57,7 @@ test "a date that's out of range is explained, and changes nothing" {
 }
 
 test "the page says which side the filters have emptied" {
+  set_time_limit(2m)
   tab = open_tab("/")
   tab.type("Days after", "1")
   expect tab.is_visible("No scene from after the disaster passes the filters.")
@@ -65,6 +70,7 @@ test "the page says which side the filters have emptied" {
 }
 
 test "the scenes in use can be downloaded" {
+  set_time_limit(2m)
   tab = open_tab("/")
   known = Model(model.opening())
   tab.click("Download the list")
@@ -78,6 +84,7 @@ test "the scenes in use can be downloaded" {
 }
 
 test "the page and its help fit a phone" {
+  set_time_limit(2m)
   tab = open_tab("/")
   tab.resize(360, 740)
   expect not tab.overflows_horizontally(css("html"))
@@ -85,4 +92,9 @@ test "the page and its help fit a phone" {
   expect tab.is_visible("What counts") and tab.bounding_box(css("dialog")).width <= 360.0
   tab.click("Close")
   expect not tab.is_visible("What counts")
+}
+
+test "a session of random steps breaks nothing" {
+  set_time_limit(5m)
+  open_tab("/").run_random_steps(60)
 }

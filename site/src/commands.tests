@@ -5,6 +5,7 @@ import ./pages { expect_ranking }
 with test_tabs
 
 test "a whole drag, a whole date and a filter are each one step to undo and redo" {
+  set_time_limit(2m)
   tab = open_tab("/")
   tab.hover("Corner 1")
   tab.pointer_down()
@@ -26,6 +27,7 @@ test "a whole drag, a whole date and a filter are each one step to undo and redo
 }
 
 test "a new landscape keeps the filters, ends a drawing, and can be undone" {
+  set_time_limit(2m)
   tab = open_tab("/")
   villages = tab.texts(css(".village"))
   tab.type("Days after", "45")

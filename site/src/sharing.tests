@@ -7,6 +7,7 @@ import ./pages { expect_coverage, expect_ranking }
 with test_tabs
 
 test "work outlasts a reload, and a copied link opens it in another browser" {
+  set_time_limit(2m)
   tab = open_tab("/")
   tab.type("Days after", "45")
   tab.click("Add 2")
@@ -23,6 +24,7 @@ test "work outlasts a reload, and a copied link opens it in another browser" {
 }
 
 test "a link's own landscape, area and date are ranked, and picks that don't exist are ignored" {
+  set_time_limit(2m)
   asked = Mission {
     ..mission.example(11),
     event: Date { year: 2030, month: 2, day: 3 },
@@ -39,6 +41,7 @@ test "a link's own landscape, area and date are ranked, and picks that don't exi
 }
 
 test "a damaged link is reported, and the example opens" {
+  set_time_limit(2m)
   tab = open_tab("/#eyJzZWVk")
   expect tab.is_visible("That link is damaged, so it wasn't opened.")
   expect_ranking(tab, model.opening())

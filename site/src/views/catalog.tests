@@ -9,6 +9,7 @@ fn column(tab: BrowserTab, number: Int) -> List<Text> {
 }
 
 test "usable scenes are ranked by the ground in the area, beside what they're listed as" {
+  set_time_limit(2m)
   tab = open_tab("/")
   known = Model(model.opening())
   ids = (known.before + known.after).sorted_by(id => -known.shown_by(id))[..10]
@@ -20,6 +21,7 @@ test "usable scenes are ranked by the ground in the area, beside what they're li
 }
 
 test "a scene that's filtered out says why, and can be seen but not used" {
+  set_time_limit(2m)
   tab = open_tab("/")
   expect not column(tab, 7).has("Too old")
   tab.click("Include scenes that are filtered out")
@@ -31,6 +33,7 @@ test "a scene that's filtered out says why, and can be seen but not used" {
 }
 
 test "a misleading listing is pointed out, and its cloud is shown" {
+  set_time_limit(2m)
   tab = open_tab("/")
   known = Model(model.opening())
   id = known.id_of(tab.texts(css(".misleading b"))[0])

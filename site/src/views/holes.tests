@@ -9,6 +9,7 @@ fn ids_named(tab: BrowserTab, known: Model, selector: Str) -> List<Int> {
 }
 
 test "each suggestion gains what it says, where it says, until no hole is left" {
+  set_time_limit(2m)
   tab = open_tab("/")
   known = Model(model.opening())
   var ids = known.pairs()[0]
@@ -32,6 +33,7 @@ test "each suggestion gains what it says, where it says, until no hole is left" 
 }
 
 test "a later step brings the earlier ones, and removing a scene opens its holes again" {
+  set_time_limit(2m)
   tab = open_tab("/")
   known = Model(model.opening())
   best = known.pairs()[0]
@@ -45,6 +47,7 @@ test "a later step brings the earlier ones, and removing a scene opens its holes
 }
 
 test "a scene that a filter shuts out stops counting, and comes back with the filter" {
+  set_time_limit(2m)
   tab = open_tab("/")
   var asked = model.opening()
   known = Model(asked)
@@ -59,6 +62,7 @@ test "a scene that a filter shuts out stops counting, and comes back with the fi
 }
 
 test "holes that can't be filled are measured, with the filter that would help" {
+  set_time_limit(2m)
   tab = open_tab("/")
   var asked = model.opening()
   tab.type("Days after", "3")

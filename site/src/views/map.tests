@@ -17,6 +17,7 @@ fn is_cloud(color: TestColor) -> Bool { color.r > 150 and color.b > 185 and colo
 fn is_water(color: TestColor) -> Bool { color.b > color.r + 30 and not is_cloud(color) }
 
 test "the headline, the holes and the thumbnail follow the chosen pair" {
+  set_time_limit(2m)
   tab = open_tab("/")
   known = Model(model.opening())
   expect_coverage(tab, known, known.pairs()[0])
@@ -30,6 +31,7 @@ test "the headline, the holes and the thumbnail follow the chosen pair" {
 }
 
 test "low fields are under water only in the picture from after, and high ones never are" {
+  set_time_limit(2m)
   tab = open_tab("/")
   known = Model(model.opening())
   valley = Landscape(model.opening().seed)
@@ -49,6 +51,7 @@ test "low fields are under water only in the picture from after, and high ones n
 }
 
 test "cloud is painted over holes, and not over ground that's counted" {
+  set_time_limit(2m)
   tab = open_tab("/")
   known = Model(model.opening())
   wait(1s)
@@ -63,6 +66,7 @@ test "cloud is painted over holes, and not over ground that's counted" {
 }
 
 test "the picture is cut at the divider, even when the map is zoomed" {
+  set_time_limit(2m)
   tab = open_tab("/")
   tab.type("Before and after divider", "20")
   expect tab.attribute(css("div.picture"), "style")?.contains(" 20%") == true

@@ -37,6 +37,7 @@ fn expect_figures_follow_outline(tab: BrowserTab) {
 const triangle = [(200.0, 300.0), (500.0, 300.0), (400.0, 600.0)]
 
 test "a rectangle of 4 by 3 km is drawn, closed on its first corner, and ranked afresh" {
+  set_time_limit(2m)
   tab = open_tab("/")
   tab.click(css(".pairs li:nth-child(3) button"))
   tab.click("Draw outline")
@@ -46,6 +47,7 @@ test "a rectangle of 4 by 3 km is drawn, closed on its first corner, and ranked 
 }
 
 test "a double click, Enter and the button each finish an outline" {
+  set_time_limit(2m)
   tab = open_tab("/")
   tab.click("Draw outline")
   click_map(tab, triangle)
@@ -65,6 +67,7 @@ test "a double click, Enter and the button each finish an outline" {
 }
 
 test "an outline with no ground is refused, and giving up keeps the old one" {
+  set_time_limit(2m)
   tab = open_tab("/")
   tab.click("Draw outline")
   click_map(tab, [(200.0, 300.0), (300.0, 300.0)])
@@ -81,6 +84,7 @@ test "an outline with no ground is refused, and giving up keeps the old one" {
 }
 
 test "the ranking follows a corner as it's dragged, even on a zoomed map" {
+  set_time_limit(2m)
   tab = open_tab("/")
   tab.click("Zoom in")
   wait(1s)
@@ -95,6 +99,7 @@ test "the ranking follows a corner as it's dragged, even on a zoomed map" {
 }
 
 test "a drag that's interrupted changes nothing" {
+  set_time_limit(2m)
   tab = open_tab("/")
   tab.type("Days after", "50")
   tab.hover(css(".middle:nth-child(2)"))
@@ -115,6 +120,7 @@ test "a drag that's interrupted changes nothing" {
 }
 
 test "corners are moved by the keys, and removed down to the last three" {
+  set_time_limit(2m)
   tab = open_tab("/")
   corner = model.opening().corners[0]
   tab.press_in("Corner 1", "left")
@@ -127,6 +133,7 @@ test "corners are moved by the keys, and removed down to the last three" {
 }
 
 test "a place can be chosen from the menu, even in the middle of drawing" {
+  set_time_limit(2m)
   tab = open_tab("/")
   tab.click("Draw outline")
   tab.click("Places")
@@ -139,6 +146,7 @@ test "a place can be chosen from the menu, even in the middle of drawing" {
 }
 
 test "a zoomed map goes back to show a place that's out of sight" {
+  set_time_limit(2m)
   tab = open_tab("/")
   tab.click("Zoom in")
   tab.click("Zoom in")
@@ -146,4 +154,22 @@ test "a zoomed map goes back to show a place that's out of sight" {
   tab.click("Places")
   tab.click("Around Osika")
   expect tab.is_disabled("Zoom out")
+}
+
+test "an outline can be tapped out with a finger, and squashed flat without harm" {
+  set_time_limit(2m)
+  tab = open_tab("/")
+  tab.click("Draw outline")
+  for (x, y) in triangle[..] + [triangle[0]] {
+    tab.finger_down(css("svg.draft"), x, y)
+    tab.finger_up()
+  }
+
+  expect corners_shown(tab).size == 3
+  tab.hover("Corner 3")
+  tab.pointer_down()
+  tab.point_at(css("svg.handles"), 400.0, 300.0)
+  tab.pointer_up()
+  expect tab.is_visible("The outline holds no ground. Draw a larger one.")
+  expect tab.texts(css(".summary small")) == ["0.00 km² of 0.00 km²"]
 }

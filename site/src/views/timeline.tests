@@ -4,6 +4,7 @@ import ../model { Model }
 with test_tabs
 
 test "each scene's dot is at its day, as high as its clear share, and opens the scene" {
+  set_time_limit(2m)
   tab = open_tab("/")
   known = Model(model.opening())
   expect tab.count(css(".stem.before")) == known.before.size
