@@ -98,3 +98,10 @@ test "a session of random steps breaks nothing" {
   set_time_limit(5m)
   open_tab("/").run_random_steps(60)
 }
+
+test "a pair gives each scene's side, date and sharpness" {
+  set_time_limit(2m)
+  tab = open_tab("/")
+  expect tab.texts(css(".pairs li:first-child .scene-line.before small")) == ["Jul 19 · 3 m"]
+  expect tab.texts(css(".pairs li:first-child .scene-line.after small")) == ["Sep 16 · 50 cm"]
+}

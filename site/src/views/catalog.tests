@@ -14,6 +14,7 @@ test "usable scenes are ranked by the ground in the area, beside what they're li
   known = Model(model.opening())
   ids = (known.before + known.after).sorted_by(id => -known.shown_by(id))[..10]
   expect column(tab, 1) == ids.map(id => known.name(id))
+  expect tab.bounding_box(css("tbody tr:first-child .share i i")).width.is_near(0.94 * 110.0, 1.0)
   expect column(tab, 4) == ids.map(id => "{known.listed_percent(id)}%")
   expect column(tab, 5) == ids.map(id => known.percent(known.shown_by(id)))
   expect tab.texts(css("tbody tr", showing: "Heron 174"))

@@ -1,6 +1,7 @@
 import test_tabs { BrowserTab, TestColor, css, open_tab, wait }
 import ../model { Model }
 import ../pages { cells_drawn, expect_coverage }
+import ../rules/grid
 import ../world/geometry
 import ../world/landscape { Landscape }
 
@@ -75,4 +76,44 @@ test "the picture is cut at the divider, even when the map is zoomed" {
   tab.click("Zoom in")
   wait(1s)
   expect tab.attribute(css("div.picture"), "style")?.contains(" 35%") == true
+}
+
+test "a scene that's added clears the cloud from the holes that it fills" {
+  set_time_limit(2m)
+  tab = open_tab("/")
+  known = Model(model.opening())
+  wait(1s)
+  holes = known.cells_seen(known.pairs()[0], true, false).filter(cell => cell % 7 == 0)
+  clouded = holes.filter(cell => is_cloud(color_of(tab, "After the disaster", cell)))
+  tab.click("Add 4")
+  wait(1s)
+  expect clouded.size > 2
+    and not clouded.any(cell => is_cloud(color_of(tab, "After the disaster", cell)))
+}
+
+test "the scene that's listed as 90% clear has its cloud over Fenbeck" {
+  set_time_limit(2m)
+  tab = open_tab("/")
+  village = Landscape(model.opening().seed).villages[3]
+  cell = grid.cell_at(grid.nearest_point(village.position.x, village.position.y))
+  tab.click("See why")
+  wait(1s)
+  expect village.name == "Fenbeck" and is_cloud(color_of(tab, "Plover 178", cell))
+  expect not is_cloud(color_of(tab, "After the disaster", cell))
+}
+
+test "the bar of coverage and the scale bar are drawn to scale" {
+  set_time_limit(2m)
+  tab = open_tab("/")
+  known = Model(model.opening())
+  share = F64(known.comparable(known.pairs()[0])) / F64(known.cells.size)
+  bar = tab.bounding_box(css(".bar"))
+  expect tab.bounding_box(css(".bar .comparable")).width.is_near(bar.width * share, 1.0)
+
+  // The map is 24 km across, and half of that is in the frame after one zoom.
+  frame = tab.bounding_box(css(".frame"))
+  expect tab.bounding_box(css(".scale-bar", text: "2 km")).width.is_near(frame.width / 12.0, 1.0)
+  tab.click("Zoom in")
+  wait(1s)
+  expect tab.bounding_box(css(".scale-bar", text: "2 km")).width.is_near(frame.width / 6.0, 1.0)
 }
