@@ -45,6 +45,7 @@ These are proved for every catalog, area, date and choice of filters, in site/sr
 The rest is only tested:
 
 - which cells an outline encloses, and how a scene's outline and clouds become its mask
+- counting the days between two dates, though it's proved that a scene is never put on the wrong side
 - the order of tied pairs, that no pair is listed twice, and that a suggestion gains at least as much as any single scene would
 - which of the chosen scenes stay in use, the advice about filters, and the table of single scenes
 - all that the page shows and does. Page tests compare its figures and hatched cells with a plain model (site/src/model.tests), sample the pictures' pixels, and try drawing, interrupted drags, undo and links.
