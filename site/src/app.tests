@@ -45,12 +45,30 @@ test "the date and each filter change the ranking" {
   expect_ranking(tab, asked)
 }
 
+test "a leap day, and each end of the range, has the right scenes on each side" {
+  set_time_limit(2m)
+  tab = open_tab("/")
+  var asked = model.opening()
+  tab.type("Days before", "180")
+  tab.type("Days after", "180")
+  asked.filters.max_days_before = 180
+  asked.filters.max_days_after = 180
+  for day in ["2000-01-01", "2000-02-29", "2028-02-29", "2099-12-31"] {
+    tab.type("Date of the disaster", day)
+    asked.event = Date.parse(day) else panic("that's no date")
+    expect_ranking(tab, asked)
+  }
+}
+
 test "a date that's out of range is explained, and changes nothing" {
   set_time_limit(2m)
   tab = open_tab("/")
-  tab.type(css("input[type=date]"), "1999-01-08")
-  expect tab.is_visible("Enter a date from 2000 to 2099.")
-  expect_ranking(tab, model.opening())
+  for day in ["1999-01-08", "1999-12-31", "2100-01-01"] {
+    tab.type(css("input[type=date]"), day)
+    expect tab.is_visible("Enter a date from 2000 to 2099.")
+    expect_ranking(tab, model.opening())
+  }
+
   tab.focus("Sharpness")
   expect tab.value("Date of the disaster") == "2026-09-14"
   expect not tab.is_visible("Enter a date from 2000 to 2099.")

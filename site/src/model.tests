@@ -1,6 +1,6 @@
 // A slow, plain version of the page's sums, for its tests to compare with. It takes the generated
-// scenes and the outline's cells as given, and shares no other code with the rules.
-import time
+// year of scenes and the outline's cells as given, and shares no other code with the program.
+import time { Date }
 import ./mission { Mission }
 import ./rules/area { Area }
 import ./rules/scene { Scene }
@@ -19,7 +19,9 @@ pub fn opening() -> Mission { mission.example(mission.first_seed) }
 
 pub fn Model.new(asked: Mission) -> Model {
   passes = Archive(Landscape(asked.seed))
-  scenes = passes.scenes_around(asked.event)
+  var scenes = archive.unmoved_scenes(passes)
+  for edit found in scenes { found.listing.taken = nearest_repeat(found.listing.taken, asked.event) }
+
   var before = List<Int>(), after = List<Int>()
   for id, found in scenes {
     if found.listing.pixel_cm > asked.filters.max_pixel_cm { continue }
@@ -38,7 +40,39 @@ pub fn Model.new(asked: Mission) -> Model {
   }
 }
 
+// Tries every repeat of a pass, from well before the year 2000 to well after 2099.
+fn nearest_repeat(taken: Date, event: Date) -> Date {
+  repeats = List.filled_by(120, n => n - 35).filter_map(n => taken.plus_days(365 * n))
+  repeats.min_by(day => time.days_between(event, day).abs()) else panic("there are repeats")
+}
+
 pub fn Model.name(self, id: Int) -> Text { @scenes[id].listing.name }
+
+// How a usable scene is introduced, as in "after: Heron 174 Sep 16 · 50 cm".
+pub fn Model.line(self, id: Int) -> Text {
+  "{@side(id)}: {@name(id)} {@month_and_day(id)} · {@sharpness(id)}"
+}
+
+pub fn Model.side(self, id: Int) -> Text {
+  if @before.has(id) { return "before" }
+  if @after.has(id) { "after" } else { panic("{@name(id)} doesn't pass the filters") }
+}
+
+pub fn Model.month_and_day(self, id: Int) -> Text {
+  taken = @scenes[id].listing.taken
+  "{time.month_names[taken.month - 1][..3]} {taken.day}"
+}
+
+pub fn Model.sharpness(self, id: Int) -> Text {
+  match @scenes[id].listing.pixel_cm {
+    30 => "30 cm"
+    50 => "50 cm"
+    150 => "1.5 m"
+    300 => "3 m"
+    1000 => "10 m"
+    else => panic("no satellite has that sharpness")
+  }
+}
 
 pub fn Model.sees(self, ids: [Int], cell: Int) -> Bool {
   ids.any(id => @scenes[id].clear.has(cell))

@@ -52,6 +52,8 @@ pub type Verdict = usable(Side) | excluded(Exclusion)
 
 // This is negative for a scene from before the event.
 pub fn Listing.days_from(self, event: Date) -> Int {
+  claim result == time.days_between(event, @taken)
+
   Int(@taken.day_number()) - Int(event.day_number())
 }
 

@@ -38,6 +38,8 @@ pub data Capture {
 
 // A scene's id is its position in both lists.
 pub type Archive { scenes: List<Scene>, pub readonly captures: List<Capture> }
+  claim @scenes.size == @captures.size
+  claim every id, scene in @scenes { scene.listing.id == id }
 
 pub fn Archive.new(landscape: Landscape) -> Archive {
   var rng = random.stream(landscape.seed, 2)
@@ -57,11 +59,25 @@ pub fn Archive.new(landscape: Landscape) -> Archive {
 
 // The passes and their weather repeat every 365 days, so any date has half a year on each side.
 pub fn Archive.scenes_around(self, event: Date) -> List<Scene> {
+  claim result.size == @captures.size
+  claim every id, moved in result {
+    moved.listing.id == id and repeats(moved, @scenes[id], event)
+  }
+
   @scenes.map(scene => {
     days = (scene.listing.days_from(event) + day_count / 2).floor_mod(day_count) - day_count / 2
     taken = event.plus_days(days) else panic("the event is far from the ends of the calendar")
     Scene { ..scene, listing: Listing { ..scene.listing, taken } }
   })
+}
+
+// Only the date differs. Just one date is both a whole number of repeats from the original's and
+// within 182 days of the event, and that's further than any filter reaches.
+spec fn repeats(moved: Scene, original: Scene, event: Date) -> Bool {
+  taken = moved.listing.taken
+  moved == Scene { ..original, listing: Listing { ..original.listing, taken } }
+    and time.days_between(original.listing.taken, taken) % 365 == 0
+    and -182 <= time.days_between(event, taken) <= 182
 }
 
 fn list(id: Int, satellite: Satellite, edit rng: Rng) -> Listing {

@@ -1,3 +1,9 @@
+import ../mission { EventDate }
+import ../rules/sketches
+
+// The scenes with the dates that they were generated with, which only a test may see.
+pub fn unmoved_scenes(passes: Archive) -> List<Scene> { passes.scenes }
+
 test "a cell is clear only if all of it is inside the scene and out of the cloud" {
   // The scene ends partway through the fifth column, and the cloud partway through the second.
   outline = geometry.rectangle(vec2(22.0, 5.0), 46.0, 12.0, 0.0)
@@ -26,4 +32,39 @@ test "any date has scenes on both sides, and moving it a little moves no scene n
   for id, moved in passes.scenes_around(Date { year: 2030, month: 12, day: 20 }) {
     expect days[id].abs() > 170 or moved.listing == scenes[id].listing
   }
+}
+
+// Where a scene that was generated for the day `taken` ends up.
+fn moved_date(taken: Str, event: Str) -> Text {
+  var scene = sketches.sketch(0, 0, "")
+  scene.listing.taken = Date.parse(taken) else panic("that's no date")
+  capture = Capture { outline: [], clouds: raster.over_map(400, (_, _) => 0.0), covered: 1 }
+  passes = Archive { scenes: [scene], captures: [capture] }
+  "{passes.scenes_around(Date.parse(event) else panic("that's no date"))[0].listing.taken}"
+}
+
+// Each leap day between the two years slips a scene by one day of the calendar.
+test moved_date {
+  // These are the last day that stays and the first that moves, on each side.
+  "2026-01-01", "2026-07-02" => "2026-01-01"
+  "2026-01-01", "2026-07-03" => "2027-01-01"
+  "2026-12-31", "2026-07-02" => "2026-12-31"
+  "2026-12-31", "2026-07-01" => "2025-12-31"
+  // A leap day can be the disaster's day, and a scene's.
+  "2026-02-28", "2028-02-29" => "2028-02-28"
+  "2026-03-01", "2028-02-29" => "2028-02-29"
+  "2026-03-02", "2028-02-29" => "2028-03-01"
+  "2026-02-28", "2024-02-29" => "2024-02-29"
+  "2026-02-22", "2000-02-29" => "2000-02-29"
+  // At the ends of the range, scenes fall outside it. The year 2100 has no leap day.
+  "2026-12-24", "2000-01-01" => "1999-12-31"
+  "2026-01-01", "2000-01-01" => "2000-01-08"
+  "2026-01-19", "2099-12-31" => "2100-01-01"
+  "2026-03-19", "2099-12-31" => "2100-03-01"
+}
+
+test "a date that can be entered has a month's scenes on each side" (event: EventDate) {
+  days =
+    Archive(Landscape(1)).scenes_around(event).map(it => time.days_between(event, it.listing.taken))
+  expect days.count(it => -30 <= it < 0) >= 7 and days.count(it => 0 < it <= 30) >= 7
 }
