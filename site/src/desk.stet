@@ -56,6 +56,9 @@ pub live grounds = coverage.cover(@views, @in_use)
 pub live comparable = coverage.count_comparable(@views, @in_use)
 pub live steps = suggestions.suggest(@views, @in_use)
 
+// The rules' proofs stop where their answers are put together here, so each page test checks that.
+tested claim every id in @in_use { @listed[id].is_usable() }
+
 pub fn set_event(day: EventDate) { @current.event = day }
 
 pub fn set_filters(chosen: Filters) { @current.filters = chosen }

@@ -20,7 +20,9 @@ pub fn opening() -> Mission { mission.example(mission.first_seed) }
 pub fn Model.new(asked: Mission) -> Model {
   passes = Archive(Landscape(asked.seed))
   var scenes = archive.unmoved_scenes(passes)
-  for edit found in scenes { found.listing.taken = nearest_repeat(found.listing.taken, asked.event) }
+  for edit found in scenes {
+    found.listing.taken = nearest_repeat(found.listing.taken, asked.event)
+  }
 
   var before = List<Int>(), after = List<Int>()
   for id, found in scenes {

@@ -5,6 +5,22 @@ import ./survey { Survey, View }
 // Picks that the filters leave out are set aside. If a side then has none, the best pair takes
 // over.
 pub fn resolve(survey: Survey, picks: [Int], best: Pair?) -> List<Int> {
+  require if best is some(top) {
+    lists(survey.before, top.before.id) and lists(survey.after, top.after.id)
+  }
+
+  spec picks_stand = has_both_sides(survey, picks)
+  claim every id in result { is_usable(survey, id) }
+  claim if picks_stand {
+    every id: Int { result.has(id) == (picks.has(id) and is_usable(survey, id)) }
+  } else if best is some(top) {
+    result == [top.before.id, top.after.id]
+  } else {
+    result.is_empty()
+  }
+
+  claim result.is_empty() or has_both_sides(survey, result)
+
   before = picks.filter(id => lists(survey.before, id))
   after = picks.filter(id => lists(survey.after, id))
   if not before.is_empty() and not after.is_empty() { return before + after }
@@ -13,3 +29,13 @@ pub fn resolve(survey: Survey, picks: [Int], best: Pair?) -> List<Int> {
 }
 
 pub fn lists(views: [View], id: Int) -> Bool { views.any(view => view.listing.id == id) }
+
+pub spec fn is_usable(survey: Survey, id: Int) -> Bool {
+  (any view in survey.before { view.listing.id == id })
+    or any view in survey.after { view.listing.id == id }
+}
+
+spec fn has_both_sides(survey: Survey, ids: [Int]) -> Bool {
+  (any view in survey.before { ids.has(view.listing.id) })
+    and any view in survey.after { ids.has(view.listing.id) }
+}

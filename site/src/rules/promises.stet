@@ -1,9 +1,11 @@
 // What a coordinator relies on, stated in terms of the catalog's own scenes and the map's cells, so
 // that it doesn't depend on how a Survey is put together.
-import time { Date }
+import time { Date, days_between }
 import ./area { Area }
 import ./coverage { is_comparable }
-import ./scene { Filters, Scene, Side }
+import ./plan { resolve }
+import ./ranking { rank }
+import ./scene { Filters, Listing, Scene, Side }
 import ./survey { Survey }
 
 spec fn is_clear_on(
@@ -61,4 +63,34 @@ pub proof fn counted_ground_can_be_traced(
 
 spec fn lets_trace(scene: Scene, cell: Int, plan: [Int]) -> Bool {
   plan.has(scene.listing.id) and scene.listing.permission != :view_only and scene.clear.has(cell)
+}
+
+// The page looks a scene up by its id, and an Archive claims that this holds of its scenes.
+spec fn are_numbered(scenes: [Scene]) -> Bool {
+  every id, scene in scenes { scene.listing.id == id }
+}
+
+// This is written from the filters' own words, and doesn't call the code that applies them.
+spec fn passes(listing: Listing, event: Date, filters: Filters) -> Bool {
+  listing.pixel_cm <= filters.max_pixel_cm
+    and listing.taken != event
+    and days_between(listing.taken, event) <= filters.max_days_before
+    and days_between(event, listing.taken) <= filters.max_days_after
+    and not (filters.must_allow_tracing and listing.permission == :view_only)
+}
+
+// Whatever was picked, even by a doctored link, no scene that a filter shuts out is ever in use.
+pub proof fn scenes_in_use_pass_the_filters(
+  scenes: [Scene],
+  area: Area,
+  event: Date,
+  filters: Filters,
+  picks: [Int],
+) {
+  require are_numbered(scenes)
+
+  spec found = Survey(scenes, area, event, filters)
+  claim every id in resolve(found, picks, rank(found).first()) {
+    0 <= id < scenes.size and passes(scenes[id].listing, event, filters)
+  }
 }
