@@ -6,6 +6,7 @@ import ./coverage { is_comparable }
 import ./plan { resolve }
 import ./ranking { rank }
 import ./scene { Filters, Listing, Scene, Side }
+import ./suggestions { suggest }
 import ./survey { Survey }
 
 spec fn is_clear_on(
@@ -92,5 +93,23 @@ pub proof fn scenes_in_use_pass_the_filters(
   spec found = Survey(scenes, area, event, filters)
   claim every id in resolve(found, picks, rank(found).first()) {
     0 <= id < scenes.size and passes(scenes[id].listing, event, filters)
+  }
+}
+
+// Nobody is sent for a scene that a filter shuts out, or for one that they already have.
+pub proof fn suggested_scenes_are_usable_and_new(
+  scenes: [Scene],
+  area: Area,
+  event: Date,
+  filters: Filters,
+  in_use: [Int],
+) {
+  require are_numbered(scenes)
+  claim every step in suggest(Survey(scenes, area, event, filters), in_use) {
+    every listing in step.scenes {
+      scenes.get(listing.id)?.listing == listing
+        and passes(listing, event, filters)
+        and not in_use.has(listing.id)
+    }
   }
 }

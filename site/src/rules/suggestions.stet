@@ -20,11 +20,23 @@ spec fn is_complete(survey: Survey, plan: [Int]) -> Bool {
   are_spent(survey, plan, survey.before, survey.after)
 }
 
-// The step keeps all of the plan, adds just the scenes that it names, and gains what it says.
+// The step keeps all of the plan, adds just the new scenes that it names, and gains what it says.
 spec fn follows(survey: Survey, plan: [Int], step: Step) -> Bool {
-  step.plan == plan + step.scenes.map(listing => listing.id)
+  are_new(survey, plan, step.scenes)
+    and step.plan == plan + step.scenes.map(listing => listing.id)
     and step.gain > 0
     and comparable_cells(survey, step.plan) == comparable_cells(survey, plan) + step.gain
+}
+
+// These are one or two of the survey's scenes, and the plan has neither of them.
+spec fn are_new(survey: Survey, plan: [Int], scenes: [Listing]) -> Bool {
+  1 <= scenes.size <= 2 and every listing in scenes {
+    not plan.has(listing.id) and (offers(survey.before, listing) or offers(survey.after, listing))
+  }
+}
+
+spec fn offers(views: [View], listing: Listing) -> Bool {
+  any view in views { view.listing == listing }
 }
 
 spec fn plan_after(plan: [Int], steps: [Step], count: Int) -> [Int] {
@@ -34,11 +46,13 @@ spec fn plan_after(plan: [Int], steps: [Step], count: Int) -> [Int] {
 // The steps to take in turn, until no usable scene would fill any more.
 pub fn suggest(survey: Survey, plan: [Int]) -> List<Step> {
   claim every i, step in result { follows(survey, plan_after(plan, result, i), step) }
+  claim every step in result { are_new(survey, plan, step.scenes) }
   claim is_complete(survey, plan_after(plan, result, result.size))
 
   var steps = List<Step>(), reached: List<Int> = copy plan
   loop {
     invariant reached == plan_after(plan, steps, steps.size)
+    invariant every id in plan { reached.has(id) }
 
     step = next_step(survey, reached) else return steps
     reached = step.plan
@@ -79,6 +93,8 @@ fn best_candidate(survey: Survey, plan: [Int]) -> Candidate? {
   } else {
     is_complete(survey, plan)
   }
+
+  claim if result is some(best) { are_new(survey, plan, best.scenes) }
 
   grounds = cover(survey, plan)
   holes = find_holes(grounds)

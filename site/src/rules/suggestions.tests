@@ -29,6 +29,23 @@ test "one scene that does as well as two is preferred, and then a sharper one" {
   ]) == [([5], 2)]
 }
 
+test "two scenes only come first if they gain more than twice what one does" {
+  start = [sketch(1, -5, "....#####"), sketch(2, 5, "..#######"), sketch(3, 6, "##..#####")]
+  expect suggested(9, start + [sketch(4, -6, "####...##"), sketch(5, 7, "####...##")])
+    == [([3], 2), ([4, 5], 3)]
+  expect suggested(9, start + [sketch(4, -6, "####....."), sketch(5, 7, "####.....")])
+    == [([4, 5], 5), ([3], 2)]
+}
+
+test "a scene that would fill every hole isn't suggested while any filter shuts it out" {
+  var locked = sketch(3, 6, "..")
+  locked.listing.permission = :view_only
+  expect suggested(2, [
+    sketch(1, -5, ".#"), sketch(2, 5, ".#"), locked, sketch(4, 0, ".."), sketch(5, 31, ".."),
+    sketch(6, 6, "..", pixel_cm: 301), sketch(7, -6, ".."),
+  ]).is_empty()
+}
+
 test "nothing is suggested for a hole that only one side can show" {
   expect suggested(2, [sketch(1, -5, ".#"), sketch(2, 5, ".#"), sketch(3, 6, "..")]).is_empty()
 }
@@ -65,7 +82,25 @@ test "the best pair and the steps from it agree with a plain model" (skies: List
   for step in suggest(found, plan) {
     expect step.plan == plan + step.scenes.map(it => it.id)
     expect step.gain == model_count(skies, step.plan) - model_count(skies, plan)
-    expect ids.all(id => step.gain >= model_count(skies, plan + [id]) - model_count(skies, plan))
+
+    // No scene, and no two, would gain more for each scene that's added.
+    expect ids.all(
+      id => step.gain
+        >= (model_count(skies, plan + [id]) - model_count(skies, plan)) * step.scenes.size
+    )
+    for a in ids {
+      expect ids.all(
+        b => 2 * step.gain
+          >= (model_count(skies, plan + [a, b]) - model_count(skies, plan)) * step.scenes.size
+      )
+    }
+
+    // Each scene that's named is needed.
+    for listing in step.scenes {
+      expect model_count(skies, step.plan.filter(id => id != listing.id))
+        < model_count(skies, step.plan)
+    }
+
     plan = step.plan
   }
 
