@@ -10,6 +10,7 @@ import ./rules/grid { Point }
 import ./rules/plan
 import ./rules/ranking
 import ./rules/scene { Filters }
+import ./rules/singles
 import ./rules/suggestions
 import ./rules/survey { Survey }
 import ./world/archive { Archive }
@@ -43,8 +44,13 @@ pub live scenes = @catalog.scenes_around(@event)
 pub live region = Area(@corners)
 pub live views = Survey(@scenes, @region, @event, @filters)
 
-pub live listed =
-  @scenes.map(it => Entry(it, @catalog.captures[it.listing.id], @region, @event, @filters))
+live clear_cells = singles.count_clear(@scenes, @region)
+pub live ranked_ids = singles.rank(@clear_cells)
+
+pub live listed = @scenes.map(it => {
+  id = it.listing.id
+  Entry(it, @catalog.captures[id], @clear_cells[id], @event, @filters)
+})
 
 pub live pairs = ranking.rank(@views)
 

@@ -1,9 +1,7 @@
 // Sets what the catalog says of each scene beside what it shows of the area.
 import time { Date }
-import ./rules/area { Area }
 import ./rules/grid { Point }
 import ./rules/scene { Filters, Listing, Scene, Verdict }
-import ./rules/survey
 import ./world/archive { Capture }
 import ./world/geometry
 
@@ -20,7 +18,7 @@ pub data Entry {
 pub fn Entry.new(
   scene: Scene,
   capture: Capture,
-  area: Area,
+  cells: Int,
   event: Date,
   filters: Filters,
 ) -> Entry {
@@ -29,7 +27,7 @@ pub fn Entry.new(
     days: scene.listing.days_from(event),
     verdict: scene.listing.judge(event, filters),
     listed_percent: scene.clear.count() * 100 / capture.covered,
-    cells: survey.crop(scene, area).clear_count(),
+    cells,
   }
 }
 

@@ -8,6 +8,7 @@ import ./world/archive { Archive }
 import ./world/landscape { Landscape }
 
 pub data Model {
+  asked: Mission,
   cells: List<Int>,
   scenes: List<Scene>,
   covered: List<Int>,
@@ -34,6 +35,7 @@ pub fn Model.new(asked: Mission) -> Model {
   }
 
   Model {
+    asked,
     covered: passes.captures.map(it => it.covered),
     cells: Area(asked.corners).cells.map(cell => Int(cell)),
     scenes,
@@ -73,6 +75,45 @@ pub fn Model.sharpness(self, id: Int) -> Text {
     300 => "3 m"
     1000 => "10 m"
     else => panic("no satellite has that sharpness")
+  }
+}
+
+pub fn Model.permission(self, id: Int) -> Text {
+  match @scenes[id].listing.permission {
+    :open => "Open license"
+    :relief => "Free for relief"
+    :view_only => "No tracing"
+  }
+}
+
+fn Model.days(self, id: Int) -> Int { time.days_between(@asked.event, @scenes[id].listing.taken) }
+
+// As in "Sep 16, 2026".
+pub fn Model.date(self, id: Int) -> Text {
+  "{@month_and_day(id)}, {@scenes[id].listing.taken.year}"
+}
+
+pub fn Model.timing(self, id: Int) -> Text {
+  match @days(id) {
+    0 => "on the day"
+    1 => "1 day after"
+    -1 => "1 day before"
+    else => if @days(id) < 0 { "{-@days(id)} days before" } else { "{@days(id)} days after" }
+  }
+}
+
+pub fn Model.status(self, id: Int, in_use: [Int]) -> Text {
+  if @before.has(id) or @after.has(id) {
+    return if in_use.has(id) { "In use" } else { "Usable" }
+  }
+
+  if @days(id) == 0 { return "Taken on the day" }
+  if -@days(id) > @asked.filters.max_days_before { return "Too old" }
+  if @days(id) > @asked.filters.max_days_after { return "Too late" }
+  if @scenes[id].listing.pixel_cm > @asked.filters.max_pixel_cm {
+    "Too coarse"
+  } else {
+    "Can't be traced"
   }
 }
 

@@ -7,9 +7,7 @@ import ./scene { Filters, Listing, Scene, Side }
 // One scene, cut down to the area. A *spot* is a position in the area's list of cells.
 pub data View { listing: Listing, is_clear_at: List<Bool> }
 
-pub fn View.clear_count(self) -> Size { @is_clear_at.count(is_clear => is_clear) }
-
-pub fn crop(scene: Scene, area: Area) -> View {
+fn crop(scene: Scene, area: Area) -> View {
   claim result.listing == scene.listing and result.is_clear_at.size == area.cells.size
   claim every spot, cell in area.cells { result.is_clear_at[spot] == scene.clear.has(cell) }
 

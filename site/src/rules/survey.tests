@@ -9,5 +9,6 @@ test "scenes are cut down to the area, and sorted onto the two sides" {
 }
 
 test "ground beyond a scene's edge isn't clear" {
-  expect survey_of(5, [sketch(1, 4, "..")]).after[0].clear_count() == 2
+  expect survey_of(5, [sketch(1, 4, "..")]).after[0].is_clear_at
+    == [true, true, false, false, false]
 }

@@ -41,8 +41,10 @@ fn row_of(entry: Entry) -> Row {
 pub view Catalog() {
   var shows_all = false
   var query = Query { page_size: 10 }
-  live rows =
-    desk.listed.filter(entry => @shows_all or entry.is_usable()).map(entry => row_of(entry))
+
+  // The table's own sort leaves ties in this order.
+  live ranked = desk.ranked_ids.map(id => desk.listed[id])
+  live rows = @ranked.filter(entry => @shows_all or entry.is_usable()).map(entry => row_of(entry))
   live columns = [
     data_table.column("name", "Scene"),
     data_table.column("taken", "Taken"),

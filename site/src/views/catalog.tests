@@ -1,11 +1,91 @@
 import test_tabs { BrowserTab, css, open_tab }
+import time { Date }
+import ../link
+import ../mission { Mission }
 import ../model { Model }
 import ../pages { cells_drawn, expect_coverage }
+import ../rules/grid { Point }
 
 with test_tabs
 
 fn column(tab: BrowserTab, number: Int) -> List<Text> {
   tab.texts(css("tbody td:nth-child({number})"))
+}
+
+// Reads every row of every page.
+fn all_rows(tab: BrowserTab) -> List<Text> {
+  var rows = tab.texts(css("tbody tr"))
+  while not tab.is_disabled("Next page") {
+    tab.click("Next page")
+    rows += tab.texts(css("tbody tr"))
+  }
+
+  rows
+}
+
+// The order looks at nothing outside the area.
+fn ranked(known: Model, ids: [Int]) -> List<Int> { ids.sorted_by(id => (-known.shown_by(id), id)) }
+
+fn rows_for(known: Model, ids: [Int]) -> List<Text> {
+  in_use = known.pairs()[0]
+  ranked(known, ids).map(id => {
+    [
+      known.name(id), known.date(id), known.timing(id), known.sharpness(id),
+      "{known.listed_percent(id)}%", known.percent(known.shown_by(id)), known.permission(id),
+      known.status(id, in_use),
+    ].join(" ")
+  })
+}
+
+// An area of four cells makes many ties. Heron 174 was taken on this day.
+fn small_area() -> Mission {
+  Mission {
+    ..model.opening(),
+    corners: [
+      Point { x: 600, y: 400 },
+      Point { x: 620, y: 400 },
+      Point { x: 620, y: 420 },
+      Point { x: 600, y: 420 },
+    ],
+    event: Date { year: 2026, month: 9, day: 16 },
+  }
+}
+
+test "clouds outside the area break no tie, even after sorting by what's listed" {
+  set_time_limit(2m)
+  tab = open_tab("/#{link.write(small_area())}")
+  known = Model(small_area())
+  usable = known.before + known.after
+
+  // To break ties by the listing, either way round, would change the order here.
+  for sign in [1, -1] {
+    expect ranked(known, usable)
+      != usable.sorted_by(id => (-known.shown_by(id), sign * known.listed_percent(id), id))
+  }
+
+  expect all_rows(tab) == rows_for(known, usable)
+  tab.click("Listed as clear")
+  tab.click("Clear in your area")
+  tab.click("Clear in your area")
+  expect all_rows(tab) == rows_for(known, usable)
+}
+
+test "the whole catalog is ranked in the same way, and each scene says why it's left out" {
+  set_time_limit(2m)
+  tab = open_tab("/#{link.write(small_area())}")
+  known = Model(small_area())
+  tab.click("Include scenes that are filtered out")
+  rows = all_rows(tab)
+  expect rows == rows_for(known, List.filled_by(104, id => id))
+  for ending in [
+    "Taken on the day",
+    "Too old",
+    "Too late",
+    "Too coarse",
+    "No tracing Can't be traced",
+  ] {
+    expect rows.any(row => row.ends_with(ending))
+  }
 }
 
 test "usable scenes are ranked by the ground in the area, beside what they're listed as" {
