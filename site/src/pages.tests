@@ -37,6 +37,26 @@ pub fn expect_coverage(tab: BrowserTab, known: Model, ids: [Int]) {
   expect cells_drawn(tab, ".holes.lacks_both path") == both
 }
 
+// Reads back the list of scenes in use, and its download. Those from before come first.
+pub fn expect_in_use(tab: BrowserTab, known: Model, ids: [Int]) {
+  expect tab.texts(css(".in-use .scene-line")) == ids.map(id => known.line(id))
+  expect tab.texts(css(".in-use li > small")) == ids.map(id => known.permission(id))
+  expect tab.texts(css(".in-use li:has(.warning) b"))
+    == ids.filter(id => known.permission(id) == "No tracing").map(id => known.name(id))
+  expect tab.is_visible("Download the list") == not ids.is_empty()
+  if ids.is_empty() { return }
+  tab.click("Download the list")
+  file = tab.downloads().last() else panic("nothing was downloaded")
+  expect file.name == "scenes-{known.asked.event}.csv"
+  expect file.text().lines()[1..].map(line => Text(line)) == ids.map(id => {
+    listing = known.scenes[id].listing
+    [
+      listing.name, known.side(id), "{listing.taken}", "{listing.pixel_cm}", known.permission(id),
+      "{known.shown_by(id) * 4}",
+    ].join(",")
+  })
+}
+
 // Reads a path of rectangles such as "M10 0h20v10h-20z" back into cells.
 pub fn cells_drawn(tab: BrowserTab, selector: Str) -> List<Int> {
   path = tab.attribute(css(selector), "d") else panic("the path has no shape")

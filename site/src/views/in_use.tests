@@ -1,0 +1,60 @@
+import test_tabs { css, open_tab }
+import time { Date }
+import ../link
+import ../mission { Mission }
+import ../model { Model }
+import ../pages { expect_in_use }
+
+with test_tabs
+
+fn ids_of(known: Model, names: [Str]) -> List<Int> { names.map(name => known.id_of(name)) }
+
+test "a scene that forbids tracing says so, and goes from the list once tracing is required" {
+  set_time_limit(2m)
+  tab = open_tab("/")
+  var asked = model.opening()
+  tab.click("Tracing allowed")
+  asked.filters.must_allow_tracing = false
+  loose = Model(asked)
+  expect_in_use(tab, loose, ids_of(loose, ["Plover 157", "Heron 179"]))
+  tab.click("Heron 174")
+  tab.click("Use this scene")
+  expect_in_use(tab, loose, ids_of(loose, ["Plover 157", "Heron 179", "Heron 174"]))
+  expect tab.texts(css(".in-use li > small")) == ["Open license", "No tracing", "Free for relief"]
+  tab.click("Heron 179")
+  expect tab.texts(css(".inspection small")) == ["Oct 3, 2026 · 19 days after · 50 cm · No tracing"]
+  tab.click("Tracing allowed")
+  expect tab.texts(css(".inspection .badge")) == ["Can't be traced"]
+  expect_in_use(tab, Model(model.opening()), ids_of(loose, ["Plover 157", "Heron 174"]))
+}
+
+test "no chosen scene is listed or downloaded while it's shut out, for any of the five reasons" {
+  set_time_limit(2m)
+  var asked = model.opening()
+  known = Model(asked)
+  too_old_late_coarse_locked = ids_of(known, ["Heron 155", "Plover 182", "Petrel 158", "Heron 179"])
+  usable = ids_of(known, ["Heron 172", "Heron 175", "Heron 176"])
+  asked.picks = too_old_late_coarse_locked + usable
+  tab = open_tab("/#{link.write(asked)}")
+  expect_in_use(tab, known, usable)
+
+  // Heron 175 was taken on this day, and Plover 182 is no longer too late.
+  tab.type("Date of the disaster", "2026-09-19")
+  asked.event = Date { year: 2026, month: 9, day: 19 }
+  expect_in_use(tab, Model(asked), ids_of(known, ["Heron 172", "Plover 182", "Heron 176"]))
+}
+
+test "the download follows the best pair when it takes over, and there's none without a pair" {
+  set_time_limit(2m)
+  tab = open_tab("/")
+  var asked = model.opening()
+  tab.click(css(".pairs li:nth-child(3) button"))
+  known = Model(asked)
+  expect_in_use(tab, known, ids_of(known, ["Plover 157", "Heron 176"]))
+  tab.type("Days after", "8")
+  asked.filters.max_days_after = 8
+  expect_in_use(tab, Model(asked), ids_of(known, ["Plover 157", "Heron 174"]))
+  tab.type("Days after", "1")
+  asked.filters.max_days_after = 1
+  expect_in_use(tab, Model(asked), [])
+}
