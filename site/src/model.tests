@@ -18,8 +18,10 @@ pub data Model {
 
 pub fn opening() -> Mission { mission.example(mission.first_seed) }
 
-pub fn Model.new(asked: Mission) -> Model {
-  passes = Archive(Landscape(asked.seed))
+pub fn Model.new(asked: Mission) -> Model { from_archive(Archive(Landscape(asked.seed)), asked) }
+
+// An archive is slow to generate, so a long test keeps one.
+pub fn from_archive(passes: Archive, asked: Mission) -> Model {
   var scenes = archive.unmoved_scenes(passes)
   for edit found in scenes {
     found.listing.taken = nearest_repeat(found.listing.taken, asked.event)
@@ -148,6 +150,12 @@ pub fn Model.pairs(self) -> List<List<Int>> {
     (a, b) = (@scenes[ids[0]].listing, @scenes[ids[1]].listing)
     (-@comparable(ids), max(a.pixel_cm, b.pixel_cm), time.days_between(a.taken, b.taken))
   })
+}
+
+pub fn Model.in_use(self) -> List<Int> {
+  earlier = @asked.picks.filter(id => @before.has(id))
+  later = @asked.picks.filter(id => @after.has(id))
+  if earlier.size > 0 and later.size > 0 { earlier + later } else { @pairs().first() else [] }
 }
 
 pub fn Model.percent(self, cells: Int) -> Text {

@@ -1,11 +1,12 @@
 // Steps and checks that the page tests share.
-import test_tabs { BrowserTab, css }
+import test_tabs { BrowserTab, css, wait }
 import ./mission { Mission }
 import ./model { Model }
 
 // Reads back every figure of the first four pairs.
-pub fn expect_ranking(tab: BrowserTab, asked: Mission) {
-  known = Model(asked)
+pub fn expect_ranking(tab: BrowserTab, asked: Mission) { expect_pairs(tab, Model(asked)) }
+
+pub fn expect_pairs(tab: BrowserTab, known: Model) {
   pairs = known.pairs()
   best = pairs[..min(4, pairs.size)]
   expect tab.texts(css(".pairs header small"))
@@ -45,8 +46,12 @@ pub fn expect_in_use(tab: BrowserTab, known: Model, ids: [Int]) {
     == ids.filter(id => known.permission(id) == "No tracing").map(id => known.name(id))
   expect tab.is_visible("Download the list") == not ids.is_empty()
   if ids.is_empty() { return }
+
+  // Chromium drops a download if there have been ten in the last second.
+  wait(1s)
+  earlier = tab.downloads().size
   tab.click("Download the list")
-  file = tab.downloads().last() else panic("nothing was downloaded")
+  [file] = tab.downloads()[earlier..] else panic("there should be one new file")
   expect file.name == "scenes-{known.asked.event}.csv"
   expect file.text().lines()[1..].map(line => Text(line)) == ids.map(id => {
     listing = known.scenes[id].listing
@@ -55,6 +60,10 @@ pub fn expect_in_use(tab: BrowserTab, known: Model, ids: [Int]) {
       "{known.shown_by(id) * 4}",
     ].join(",")
   })
+}
+
+pub fn ids_named(tab: BrowserTab, known: Model, selector: Str) -> List<Int> {
+  tab.texts(css("{selector} .scene-line b")).map(name => known.id_of(name))
 }
 
 // Reads a path of rectangles such as "M10 0h20v10h-20z" back into cells.

@@ -1,12 +1,8 @@
-import test_tabs { BrowserTab, css, open_tab }
+import test_tabs { css, open_tab }
 import ../model { Model }
-import ../pages { cells_drawn, expect_coverage }
+import ../pages { cells_drawn, expect_coverage, ids_named }
 
 with test_tabs
-
-fn ids_named(tab: BrowserTab, known: Model, selector: Str) -> List<Int> {
-  tab.texts(css("{selector} .scene-line b")).map(name => known.id_of(name))
-}
 
 test "each suggestion gains what it says, where it says, until no hole is left" {
   set_time_limit(2m)
