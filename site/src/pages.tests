@@ -56,7 +56,11 @@ pub fn expect_in_use(tab: BrowserTab, known: Model, ids: [Int]) {
   expect file.text().lines()[1..].map(line => Text(line)) == ids.map(id => {
     listing = known.scenes[id].listing
     [
-      listing.name, known.side(id), "{listing.taken}", "{listing.pixel_cm}", known.permission(id),
+      listing.name,
+      known.side(id),
+      "{listing.taken}",
+      "{listing.pixel_cm}",
+      known.permission(id),
       "{known.shown_by(id) * 4}",
     ].join(",")
   })

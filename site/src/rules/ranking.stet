@@ -44,6 +44,10 @@ pub fn rank(survey: Survey) -> List<Pair> {
     every earlier in 0..later { result[earlier].cells >= result[later].cells }
   }
 
+  claim every later in 0..result.size {
+    every earlier in 0..later { standing(result[earlier]) <= standing(result[later]) }
+  }
+
   var pairs = List<Pair>()
   for before in survey.before {
     for after in survey.after {
@@ -54,6 +58,14 @@ pub fn rank(survey: Survey) -> List<Pair> {
 
   pairs.sort_by(pair => (-pair.cells, pair.pixel_cm(), pair.days_apart()))
   pairs
+}
+
+spec fn standing(pair: Pair) -> (Int, Int, Int) {
+  (
+    -pair.cells,
+    max(pair.before.pixel_cm, pair.after.pixel_cm),
+    time.days_between(pair.before.taken, pair.after.taken),
+  )
 }
 
 pub proof fn clouds_outside_never_move_a_pair(

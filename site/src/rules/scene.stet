@@ -65,6 +65,17 @@ pub fn Listing.judge(self, event: Date, filters: Filters) -> Verdict {
     == (is_fit and -filters.max_days_before <= @days_from(event) < 0)
   claim (result == :usable(:after)) == (is_fit and 0 < @days_from(event) <= filters.max_days_after)
 
+  // A scene may be out for several reasons, but the one that's given is true of it.
+  claim if result is :excluded(reason) {
+    match reason {
+      :same_day => @taken == event
+      :too_old => time.days_between(@taken, event) > filters.max_days_before
+      :too_late => time.days_between(event, @taken) > filters.max_days_after
+      :too_coarse => @pixel_cm > filters.max_pixel_cm
+      :no_tracing => @permission == :view_only and filters.must_allow_tracing
+    }
+  }
+
   days = @days_from(event)
   if days == 0 { return :excluded(:same_day) }
   if days < -filters.max_days_before { return :excluded(:too_old) }

@@ -45,12 +45,14 @@ spec fn plan_after(plan: [Int], steps: [Step], count: Int) -> [Int] {
 
 // The steps to take in turn, until no usable scene would fill any more.
 pub fn suggest(survey: Survey, plan: [Int]) -> List<Step> {
+  claim terminates
   claim every i, step in result { follows(survey, plan_after(plan, result, i), step) }
   claim every step in result { are_new(survey, plan, step.scenes) }
   claim is_complete(survey, plan_after(plan, result, result.size))
 
   var steps = List<Step>(), reached: List<Int> = copy plan
   loop {
+    decreases survey.spots - comparable_cells(survey, reached)
     invariant reached == plan_after(plan, steps, steps.size)
     invariant every id in plan { reached.has(id) }
 

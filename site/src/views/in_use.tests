@@ -1,7 +1,6 @@
 import test_tabs { css, open_tab }
 import time { Date }
 import ../link
-import ../mission { Mission }
 import ../model { Model }
 import ../pages { expect_in_use }
 

@@ -4,6 +4,8 @@ import ../rules/grid
 
 // This rounds down, so that "100%" always means that there are no holes.
 pub fn percent(part: Int, whole: Int) -> Text {
+  claim if 0 < part <= whole { (result == "100%") == (part == whole) }
+
   if part == 0 { return "0%" }
   hundredths = part * 100 / whole
   if hundredths == 0 { "<1%" } else { "{hundredths}%" }
