@@ -17,6 +17,10 @@ table ground_of(has_before: Bool, has_after: Bool) -> Ground {
 
 pub spec fn shows(view: View, spot: Int) -> Bool { view.is_clear_at.get(spot) == true }
 
+pub spec fn is_shown(views: [View], spot: Int) -> Bool {
+  any view in views { shows(view, spot) }
+}
+
 pub spec fn is_seen(views: [View], plan: [Int], spot: Int) -> Bool {
   any view in views { plan.has(view.listing.id) and shows(view, spot) }
 }

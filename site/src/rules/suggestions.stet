@@ -1,5 +1,5 @@
 // Suggests scenes that fill the holes which a plan leaves.
-import ./coverage { Ground, comparable_cells, count_comparable, cover, is_comparable, shows }
+import ./coverage { Ground, comparable_cells, count_comparable, cover, is_comparable, is_shown }
 import ./scene { Listing }
 import ./survey { Survey, View }
 
@@ -9,10 +9,6 @@ pub data Step {
   // The plan once this step is taken, and how many more cells it compares.
   plan: List<Int>,
   gain: Int,
-}
-
-spec fn is_shown(views: [View], spot: Int) -> Bool {
-  any view in views { shows(view, spot) }
 }
 
 // Every hole that's left is hidden in all the usable scenes on one side.

@@ -1,6 +1,9 @@
 import test_tabs { css, open_tab }
+import ../link
+import ../mission { Mission }
 import ../model { Model }
 import ../pages { cells_drawn, expect_coverage, ids_named }
+import ../rules/scene { Filters }
 
 with test_tabs
 
@@ -74,4 +77,30 @@ test "holes that can't be filled are measured, with the filter that would help" 
     == ["+{model.square_km(loose.comparable(loose.before + loose.after) - most)}"]
   tab.click("Look 180 days after")
   expect tab.value("Days after") == "180" and tab.count(css(".leftovers")) == 0
+}
+
+test "each tip says which filter it loosens and what that gains, and changes no other" {
+  set_time_limit(2m)
+  var asked = model.opening()
+  asked.corners = mission.whole_map
+  strict = Model(asked)
+  most = strict.comparable(strict.before + strict.after)
+  tab = open_tab("/#{link.write(asked)}")
+  filters = asked.filters
+  for i, (words, looser) in [
+    ("Allow coarser scenes", Filters { ..filters, max_pixel_cm: 1000 }),
+    ("Look 180 days before", Filters { ..filters, max_days_before: 180 }),
+    ("Look 180 days after", Filters { ..filters, max_days_after: 180 }),
+    ("Allow scenes that can't be traced", Filters { ..filters, must_allow_tracing: false }),
+  ] {
+    loose = Model(Mission { ..asked, filters: looser })
+    expect tab.texts(css(".leftovers small"))[i]
+      == "+{model.square_km(loose.comparable(loose.before + loose.after) - most)}"
+    tab.click(words)
+    expect tab.value("Sharpness") == "{looser.max_pixel_cm}"
+    expect tab.value("Days before") == "{looser.max_days_before}"
+    expect tab.value("Days after") == "{looser.max_days_after}"
+    expect tab.is_checked("Tracing allowed") == looser.must_allow_tracing
+    tab.click("Undo")
+  }
 }
