@@ -11,6 +11,39 @@ test "a cell is clear only if all of it is inside the scene and out of the cloud
   expect clear.list() == [2, 3] and covered == 4
 }
 
+test "a wisp of cloud on one corner hides all four cells that meet there" {
+  outline = geometry.rectangle(vec2(20.0, 20.0), 42.0, 42.0, 0.0)
+  wisp = raster.over_map(10, (x, y) => if x == 20.0 and y == 10.0 { 0.01 } else { -1.0 })
+  (clear, covered) = mask(outline, wisp)
+  expect clear.list() == [0, 3, 120, 123, 240, 241, 242, 243, 360, 361, 362, 363] and covered == 16
+}
+
+// This measures along two sides of the rectangle, and so shares nothing with geometry.holds.
+fn is_within(corners: [Position], x: F64, y: F64) -> Bool {
+  [corners[1], corners[3]].all(end => {
+    (side, point) = (end - corners[0], vec2(x, y) - corners[0])
+    0.0 <= side.x * point.x + side.y * point.y <= side.x * side.x + side.y * side.y
+  })
+}
+
+test "a generated scene's mask agrees with the outline and the clouds that are painted for it" {
+  set_time_limit(2m)
+  passes = Archive(Landscape(38))
+  for id in 0..104 by 5 {
+    capture = passes.captures[id]
+    var clear = List<Size>(), covered = 0
+    for cell in 0..9600 {
+      (x, y) = (F64(cell % 120 * 10), F64(cell / 120 * 10))
+      corners = [vec2(x, y), vec2(x + 10.0, y), vec2(x, y + 10.0), vec2(x + 10.0, y + 10.0)]
+      if not corners.all(it => is_within(capture.outline, it.x, it.y)) { continue }
+      covered += 1
+      if corners.all(it => capture.clouds.sample(it.x, it.y) <= 0.0) { clear.push(cell) }
+    }
+
+    expect passes.scenes[id].clear.list() == clear and capture.covered == covered
+  }
+}
+
 test "an archive runs through the year, with every satellite and every kind of permission" {
   scenes = Archive(Landscape(1)).scenes
   listings = scenes.map(it => it.listing)
