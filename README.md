@@ -24,31 +24,47 @@ Click a scene in the timeline or the table to see it by itself. Changes can be u
 - Cells are 200 m across. One is in the area if its center is inside the outline. It's clear in a scene only if all of it is inside the scene and out of the cloud. A cloud's shadow doesn't hide it.
 - Age is counted from the disaster, with a limit of up to 180 days on each side.
 - Pairs that show the same amount of ground are ordered by sharpness, and then by how close in time their scenes are.
+- Single scenes that show the same amount stay in the catalog's order, which is that of the numbers in their names. "Listed as clear" is about the whole scene, so it only orders the table if you sort by that column.
 - Each suggestion is the one that gains the most ground for each scene that it adds. That needn't be the shortest way to fill every hole.
-- Scenes that you've chosen stay chosen as you move a corner or a filter, and stop counting while a filter shuts them out. If that empties a side, the best pair takes over. A new outline starts afresh.
+- Scenes that you've chosen stay chosen as you move a corner or a filter, and stop counting while a filter shuts them out. If that empties a side, the best pair takes over. Adding or removing a scene forgets any that are shut out at the time. A new outline starts afresh.
 - Percentages round down, so 100% means that there are no holes.
 - The date can be from 2000 to 2099. The flood comes on that day, and the scenes repeat every 365 days, so there are always some on both sides.
 
 ## The rules, and what's proved
 
-These are proved for every catalog, area, date and choice of filters, in site/src/rules.
+These are proved for every catalog, area, date and choice of filters. The files are in site/src/rules, unless a folder is given.
 
 | Rule | Where |
 |-|-|
 | A cell is comparable if, and only if, it's clear in a chosen scene from before the event and in one from after, both of which pass the filters. | promises.stet, coverage.stet |
-| A scene passes the filters just when it meets the limits on sharpness, age and tracing. While tracing is required, each cell that counts can be traced on both sides. | scene.stet, promises.stet |
+| A scene passes the filters just when it meets the limits on sharpness, age and tracing, and a reason that's given for leaving one out is true of it. While tracing is required, each cell that counts can be traced on both sides. | scene.stet, promises.stet |
 | No cell counts twice. The area lists each cell once, the total is a count of those cells, and a scene that only overlaps what its side already shows adds nothing. Adding a scene never lowers the total. | area.stet, coverage.stet |
-| Clouds outside the area have no effect on the ranking of pairs. Two catalogs that differ only out there give the same list, and the same input to the suggestions. | ranking.stet, survey.stet |
-| Each pair's score is the number of the area's cells that are clear in both of its scenes. Every pair that has any is listed, and none is above one that has more. | ranking.stet |
-| Each suggestion gains some ground, and exactly as much as it says. They only stop when every hole that's left is hidden in all the usable scenes on one side. | suggestions.stet |
+| Clouds outside the area have no effect on the ranking of pairs or of single scenes, even in a tie. Two catalogs that differ only out there give the same lists, and the same input to the suggestions. | ranking.stet, singles.stet, survey.stet |
+| Each pair's score is the number of the area's cells that are clear in both of its scenes. Every pair that has any is listed, in order of score, then sharpness, then closeness in time. | ranking.stet |
+| Each single scene is ranked once, by the number of the area's cells that are clear in it, with ties in the catalog's order. | singles.stet |
+| Every scene in use passes the filters, whatever was chosen. If the chosen scenes that pass include one on each side, just those are in use. Otherwise the best pair is, if there is one. | promises.stet, plan.stet |
+| A suggestion names one or two scenes that pass the filters, and that are neither in use nor in an earlier suggestion. It gains some ground, and exactly as much as it says. Suggestions come to an end, but only when every hole that's left is hidden in all the usable scenes on one side. | promises.stet, suggestions.stet |
+| A tip about a filter changes no other filter, and makes exactly as much more ground fillable as it says. | advice.stet |
+| Moving the scenes round the disaster changes only their dates, each by a multiple of 365 days, to within 182 days of it. None is lost, and each keeps the id that the page finds it by. | world/archive.stet |
+| A share is written as "100%" only if it's the whole. | views/words.stet |
 
-The rest is only tested:
+**Where the proofs stop.** They're about what these functions return, and leave out a call that panics. They take the scenes' masks and the test for being inside an outline as given, and count days by Stet's own calendar. No claim covers how desk.stet passes one function's answer to the next, or what a view draws or downloads. In particular, the table sorts the ranked scenes again, and it's only tested that this leaves their ties alone.
+
+**Checked as the page runs:** that the best pair which is offered to take over comes from the usable scenes.
+
+**Only tested:**
 
 - which cells an outline encloses, and how a scene's outline and clouds become its mask
-- counting the days between two dates, though it's proved that a scene is never put on the wrong side
-- the order of tied pairs, that no pair is listed twice, and that a suggestion gains at least as much as any single scene would
-- which of the chosen scenes stay in use, the advice about filters, and the table of single scenes
-- all that the page shows and does. Page tests compare its figures and hatched cells with a plain model (site/src/model.tests), sample the pictures' pixels, and try drawing, interrupted drags, undo and links.
+- that no pair, and no scene in use, is listed twice
+- that each suggestion gains the most for each scene that it adds, and names no scene that it doesn't need
+- that every filter that would help gets a tip, and which listing is called misleading
+- all that the page shows and does. Page tests compare it with a plain model (site/src/model.tests), which works out the scenes' dates for itself. They read back:
+  - the figures and hatched cells, and the pairs on leap days and at both ends of the range of dates
+  - every row of the table, for an area with many ties
+  - the scenes in use, their permissions and the download, with chosen scenes shut out for each reason
+  - the pairs, the holes, the suggestions, the scenes in use and the download after each step of two long sessions (site/src/desk.tests)
+
+Page tests also sample the pictures' pixels, and try drawing, interrupted drags, undo and links. After every event in any of them, a `tested claim` in desk.stet checks that the scenes in use pass the filters.
 
 ## The code
 
