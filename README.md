@@ -46,7 +46,7 @@ These are proved for every catalog, area, date and choice of filters. The files 
 | A suggestion names one or two scenes that pass the filters, and that are neither in use nor in an earlier suggestion. It gains some ground, and exactly as much as it says. Suggestions come to an end, but only when every hole that's left is hidden in all the usable scenes on one side. | promises.stet, suggestions.stet |
 | A tip about a filter changes no other filter, and makes exactly as much more ground fillable as it says. | advice.stet |
 | Moving the scenes round the disaster changes only their dates, each by a multiple of 365 days, to within 182 days of it. None is lost, and each keeps the id that the page finds it by. | world/archive.stet |
-| A share is written as "100%" only if it's the whole. | views/words.stet |
+| A share of the area is written as "100%" only if it's all of it. | views/words.stet |
 
 **Where the proofs stop.** They're about what these functions return, and leave out a call that panics. They take the scenes' masks and the test for being inside an outline as given, and count days by Stet's own calendar. No claim covers how desk.stet passes one function's answer to the next, or what a view draws or downloads. In particular, the table sorts the ranked scenes again, and it's only tested that this leaves their ties alone.
 

@@ -2,7 +2,7 @@
 // that it doesn't depend on how a Survey is put together.
 import time { Date, days_between }
 import ./area { Area }
-import ./coverage { is_comparable }
+import ./coverage { is_comparable, is_seen }
 import ./plan { resolve }
 import ./ranking { rank }
 import ./scene { Filters, Listing, Scene, Side }
@@ -37,6 +37,13 @@ pub proof fn comparable_means_clear_on_both_sides(
   claim is_comparable(Survey(scenes, area, event, filters), plan, spot)
     == (is_clear_on(:before, area.cells[spot], scenes, plan, event, filters)
       and is_clear_on(:after, area.cells[spot], scenes, plan, event, filters))
+
+  // Taking one side at a time spares the prover its longest search.
+  spec found = Survey(scenes, area, event, filters)
+  prove is_seen(found.before, plan, spot)
+    == is_clear_on(:before, area.cells[spot], scenes, plan, event, filters)
+  prove is_seen(found.after, plan, spot)
+    == is_clear_on(:after, area.cells[spot], scenes, plan, event, filters)
 }
 
 // Volunteers who need to trace are never sent to ground that they can only see, on either side of
