@@ -46,3 +46,55 @@ test "a damaged link is reported, and the example opens" {
   expect tab.is_visible("That link is damaged, so it wasn't opened.")
   expect_ranking(tab, model.opening())
 }
+
+test "a drag that was given up doesn't come back with a reload" {
+  set_time_limit(2m)
+  tab = open_tab("/#{link.write(mission.example(11))}")
+  outline = tab.attribute(css("path.outline"), "d")
+  tab.hover("Corner 1")
+  tab.pointer_down()
+  tab.point_at(css("svg.handles"), 100.0, 100.0)
+  wait(1s)
+  tab.press("escape")
+  tab.pointer_up()
+  wait(1s)
+  tab.reload()
+  expect tab.attribute(css("path.outline"), "d") == outline
+}
+
+test "a date that was given up doesn't come back with a reload" {
+  set_time_limit(2m)
+  tab = open_tab("/")
+  for day in ["2027-01-08", "1999-01-08"] {
+    tab.type(css("input[type=date]"), day)
+    wait(1s)
+  }
+
+  tab.reload()
+  expect tab.value("Date of the disaster") == "2026-09-14"
+}
+
+test "work outlasts a damaged link and a reload" {
+  set_time_limit(2m)
+  tab = open_tab("/")
+  tab.type("Days after", "45")
+  wait(1s)
+  tab.visit("/#eyJzZWVk")
+  expect tab.is_visible("That link is damaged, so it wasn't opened.")
+  wait(1s)
+  tab.reload()
+  expect tab.value("Days after") == "45"
+}
+
+test "Back from a link goes to the example, and Forward returns to the work" {
+  set_time_limit(2m)
+  tab = open_tab("/")
+  tab.visit("/#{link.write(mission.example(11))}")
+  tab.type("Days after", "45")
+  wait(1s)
+  tab.back()
+  wait(1s)
+  expect tab.value("Days after") == "30" and tab.address() == "/"
+  tab.forward()
+  expect tab.value("Days after") == "45"
+}
