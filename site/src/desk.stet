@@ -18,7 +18,10 @@ import ./world/landscape { Landscape, Seed }
 
 const first_mission = mission.example(mission.first_seed)
 
-pub var current: Mission = link.read(router.fragment()) else first_mission
+// What the page shows when it's loaded with this after its address's "#".
+pub fn opened_by(fragment: Str) -> Mission { link.read(fragment) else first_mission }
+
+pub var current: Mission = opened_by(router.fragment())
 
 // The mission as it was before the gesture that's under way, if there is one.
 var settled: Mission = @current

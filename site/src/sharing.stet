@@ -31,6 +31,9 @@ task keep_address {
   write_address()
 }
 
+// A reload shows what the page shows, unless the address is about to be written.
+tested claim keep_address.running or desk.opened_by(router.fragment()) == desk.current
+
 fn write_address() {
   @known_fragment = link.write(desk.current)
   router.replace("#{@known_fragment}")
