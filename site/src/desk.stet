@@ -29,7 +29,6 @@ var history = History<Mission>.new()
 
 pub live can_undo = @history.can_undo() or @current != @settled
 pub live can_redo = @history.can_redo() and @current == @settled
-pub live has_changed = @can_undo or @can_redo
 
 // The id of a scene that's being looked at by itself.
 pub var inspected: Int? = none

@@ -14,21 +14,20 @@ task open_links {
 
   if router.fragment() == @known_fragment { return }
   @known_fragment = router.fragment()
-  if link.read(@known_fragment) is some(shared) {
-    outlining.cancel()
-    desk.open(shared)
-  } else if not @known_fragment.is_empty() {
-    toasts.show("That link is damaged, so it wasn't opened.", kind: :error)
+  if not @known_fragment.is_empty() and link.read(@known_fragment) is none {
+    return toasts.show("That link is damaged, so it wasn't opened.", kind: :error)
   }
+
+  outlining.cancel()
+  desk.open(desk.opened_by(@known_fragment))
 }
 
 task keep_address {
-  run while desk.has_changed
-  restart on desk.current
+  restart on desk.current, router.fragment()
 
   // A drag makes many changes a second, and only the last one matters.
   await sleep(200ms)
-  write_address()
+  if desk.opened_by(router.fragment()) != desk.current { write_address() }
 }
 
 // A reload shows what the page shows, unless the address is about to be written.
