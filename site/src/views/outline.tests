@@ -173,3 +173,34 @@ test "an outline can be tapped out with a finger, and squashed flat without harm
   expect tab.is_visible("The outline holds no ground. Draw a larger one.")
   expect tab.texts(css(".summary small")) == ["0.00 km² of 0.00 km²"]
 }
+
+test "the Undo button takes back a corner while drawing, as its shortcut does" {
+  set_time_limit(2m)
+  tab = open_tab("/")
+  tab.type("Days after", "45")
+  tab.click("Draw outline")
+  click_map(tab, triangle)
+  tab.click("Undo")
+  expect tab.count(css(".draft circle")) == 2 and tab.value("Days after") == "45"
+  tab.press("ctrl+z")
+  tab.click("Undo")
+  expect tab.count(css(".draft circle")) == 0 and tab.is_disabled("Undo")
+  tab.click("Stop drawing")
+  tab.click("Undo")
+  expect tab.value("Days after") == "30"
+}
+
+test "an outline can be finished after a look at a scene" {
+  set_time_limit(2m)
+  tab = open_tab("/")
+  tab.click("Draw outline")
+  click_map(tab, triangle)
+  tab.click("See why")
+  expect tab.count(css(".inspection")) == 1
+  tab.press("escape")
+  tab.click("Keep drawing")
+  click_map(tab, [(50.0, 700.0)])
+  tab.click("Finish")
+  expect corners_shown(tab).size == 4 and is_near(corners_shown(tab)[0], 200, 300)
+  expect tab.is_visible("Draw outline")
+}
