@@ -1,4 +1,5 @@
 import test_tabs { BrowserTab, css, open_tab, wait }
+import ../link
 import ../mission { Mission }
 import ../model { Model }
 import ../rules/grid { Point }
@@ -203,4 +204,44 @@ test "an outline can be finished after a look at a scene" {
   tab.click("Finish")
   expect corners_shown(tab).size == 4 and is_near(corners_shown(tab)[0], 200, 300)
   expect tab.is_visible("Draw outline")
+}
+
+// These are read off the page, so a button that's added later is among them.
+fn enabled_buttons(tab: BrowserTab) -> List<Text> {
+  labels = tab.screen().split('[').list()[1..].map(rest => Text(rest.cut(']').0))
+  labels.filter(label => not label.ends_with(", disabled")).map(label => label.replace(", on", ""))
+}
+
+fn expect_draft(tab: BrowserTab, line: Text?) {
+  if tab.is_visible("Keep drawing") { tab.click("Keep drawing") }
+  expect tab.attribute(css(".draft .line"), "d") == line
+}
+
+test "only the controls that are meant to can take corners from an unfinished outline" {
+  set_time_limit(5m)
+  tab = open_tab("/")
+  tab.click("Draw outline")
+  click_map(tab, triangle)
+  tab.hover("Finish")
+  line = tab.attribute(css(".draft .line"), "d")
+  meant_to = ["Stop drawing", "Take back", "Undo", "Finish"]
+  var pressed = 0
+
+  // Going up the page leaves "New landscape", which renames most of the others, until late.
+  for label in enabled_buttons(tab).reversed() {
+    if meant_to.has(label) or not enabled_buttons(tab).has(label) { continue }
+    tab.click(label)
+    if label == "Places" { tab.press("escape") }
+    if label == "How it works" { tab.click("Close") }
+    tab.hover(css("h1"))
+    expect_draft(tab, line)
+    pressed += 1
+  }
+
+  expect pressed > 50
+  tab.click("Places")
+  tab.click("The whole map")
+  expect_draft(tab, line)
+  tab.visit("/#{link.write(mission.example(11))}")
+  expect_draft(tab, line)
 }
