@@ -3,7 +3,7 @@ import widgets/shortcuts { Command }
 import ./desk
 import ./outlining
 
-pub type Order = take_back | cancel | compare | undo | redo | new_landscape
+pub type Order = take_back | give_up | put_back | compare | undo | redo | new_landscape
 
 const undo_and_redo: List<Command<Order>> = [
   Command { id: :undo, label: "Undo", keys: "mod+z" },
@@ -14,10 +14,10 @@ pub live available: List<Command<Order>> = if outlining.is_drawing {
   [
     Command { id: :take_back, label: "Take back a corner", keys: "backspace" },
     Command { id: :take_back, label: "Take back a corner", keys: "mod+z" },
-    Command { id: :cancel, label: "Stop drawing", keys: "escape" },
+    Command { id: :give_up, label: "Stop drawing", keys: "escape" },
   ]
 } else if outlining.held is not none {
-  [Command { id: :cancel, label: "Put the corner back", keys: "escape" }]
+  [Command { id: :put_back, label: "Put the corner back", keys: "escape" }]
 } else if desk.inspected is not none {
   undo_and_redo
     + [Command { id: Order.compare, label: "Go back to the comparison", keys: "escape" }]
@@ -25,12 +25,24 @@ pub live available: List<Command<Order>> = if outlining.is_drawing {
   undo_and_redo
 }
 
+// While an outline is being drawn, Undo is about its corners.
+pub live undo: Order = if outlining.is_drawing { :take_back } else { :undo }
+
+pub live can_undo = if outlining.is_drawing {
+  not outlining.draft.is_empty()
+} else {
+  desk.can_undo
+}
+
+pub live can_redo = desk.can_redo and not outlining.is_drawing
+
 pub fn run(order: Order) {
   // Anything else would pull the outline out from under a drawing or a drag.
-  if order != :take_back { outlining.cancel() }
+  if order != :take_back { outlining.interrupt() }
   match order {
     :take_back => outlining.take_back_corner()
-    :cancel => {}
+    :give_up => outlining.give_up()
+    :put_back => {}
     :compare => desk.inspect(none)
     :undo => desk.undo()
     :redo => desk.redo()

@@ -5,55 +5,58 @@ import ./mission { fewest_corners }
 import ./rules/area { Area }
 import ./rules/grid { Point }
 
-// The corners placed so far, while an outline is being drawn.
-pub var draft: List<Point>? = none
+// The corners placed so far. They're in no step that can be undone, so they're kept through an
+// interruption, until the outline is finished or given up.
+pub var draft: List<Point> = []
+pub var is_drawing = false
 
 // The position in the outline of the corner that's being dragged.
 pub var held: Int? = none
 
-pub live is_drawing = @draft is not none
-pub live can_finish = (@draft?.size else 0) >= fewest_corners
+pub live can_finish = @is_drawing and @draft.size >= fewest_corners
 
 pub fn begin() {
-  cancel()
+  interrupt()
   desk.inspect(none)
-  @draft = []
+  @is_drawing = true
 }
 
 // A click within `reach` of either end closes the outline, so a double click does too.
 pub fn place(point: Point, reach: Int) {
-  corners = @draft else return
-  ends = [corners.first(), corners.last()].filter_map(end => end)
+  ends = [@draft.first(), @draft.last()].filter_map(end => end)
   if not ends.any(end => (end.x - point.x).abs() <= reach and (end.y - point.y).abs() <= reach) {
-    @draft = corners + [point]
+    @draft.push(point)
   } else if @can_finish {
     finish()
   }
 }
 
-pub fn take_back_corner() {
-  if edit @draft is some(corners) { _ = corners.pop() }
-}
+pub fn take_back_corner() { _ = @draft.pop() }
 
 pub fn finish() {
-  corners = @draft else return
-  if Area(corners).cells.is_empty() {
+  if Area(@draft).cells.is_empty() {
     return toasts.show("That outline holds no ground yet. Add another corner.", kind: :warning)
   }
 
-  replace_outline(corners)
+  replace_outline(@draft)
+  @draft = []
+}
+
+pub fn give_up() {
+  @is_drawing = false
+  @draft = []
 }
 
 pub fn replace_outline(corners: [Point]) {
+  interrupt()
   desk.start_area(corners)
-  @draft = none
 }
 
-// Leaves the outline as it was before the drawing or the drag began.
-pub fn cancel() {
+// Puts back a corner that's being dragged, and sets a drawing aside.
+pub fn interrupt() {
   if @held is not none { desk.revert() }
   @held = none
-  @draft = none
+  @is_drawing = false
 }
 
 pub fn grab(index: Int) {

@@ -18,7 +18,7 @@ task open_links {
     return toasts.show("That link is damaged, so it wasn't opened.", kind: :error)
   }
 
-  outlining.cancel()
+  outlining.interrupt()
   desk.open(desk.opened_by(@known_fragment))
 }
 

@@ -7,7 +7,7 @@ import ../outlining
 import ./words
 
 pub fn inspect(id: Int) {
-  outlining.cancel()
+  outlining.interrupt()
   desk.inspect(id)
   Window.focus("map")
   Window.scroll_into_view("map")

@@ -81,10 +81,10 @@ view Layers(scale: F64, divider: F64, marks_holes: Bool) {
     <div class="picture" style.clip-path="inset(0 0 0 {divider}%)">
       <Imagery class="picture" ids={desk.used_after} label="After the disaster"/>
     </div>
-    if outlining.draft is some(corners) {
+    if outlining.is_drawing {
       <BareGround class="picture"/>
       <VillageNames/>
-      <Draft corners={corners}/>
+      <Draft corners={outlining.draft}/>
     } else {
       if desk.inspected is some(id) {
         <Imagery class="picture" ids={[id]} label={desk.scenes[id].listing.name}/>

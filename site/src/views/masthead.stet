@@ -1,7 +1,6 @@
 // The bar along the top.
 import icons { Icon }
 import ../commands
-import ../desk
 import ../sharing
 import ./help { Help }
 
@@ -18,8 +17,8 @@ pub view Masthead() {
         class="ghost icon"
         aria-label="Undo"
         data-tip="Undo"
-        disabled={not desk.can_undo}
-        on.click={commands.run(:undo)}
+        disabled={not commands.can_undo}
+        on.click={commands.run(commands.undo)}
       >
         <Icon name={icons.undo_2}/>
       </button>
@@ -27,7 +26,7 @@ pub view Masthead() {
         class="ghost icon"
         aria-label="Redo"
         data-tip="Redo"
-        disabled={not desk.can_redo}
+        disabled={not commands.can_redo}
         on.click={commands.run(:redo)}
       >
         <Icon name={icons.redo_2}/>

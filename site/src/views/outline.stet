@@ -22,7 +22,7 @@ pub view Handles() {
     viewBox="0 0 {grid.width} {grid.height}"
     on.pointermove={outlining.drag_to(point_under(event))}
     on.pointerup={if outlining.held is not none { outlining.release() }}
-    on.pointercancel={outlining.cancel()}
+    on.pointercancel={outlining.interrupt()}
   >
     <g>
       for i in 0..desk.corners.size {
@@ -119,7 +119,7 @@ pub view DraftBar() {
     </p>
     <button
       class="ghost"
-      disabled={outlining.draft?.is_empty() else true}
+      disabled={outlining.draft.is_empty()}
       on.click={outlining.take_back_corner()}
     >
       "Take back"
@@ -132,7 +132,7 @@ pub view DraftBar() {
 
 pub view AreaButtons() {
   fn toggle_drawing() {
-    if outlining.is_drawing { return outlining.cancel() }
+    if outlining.is_drawing { return outlining.give_up() }
     outlining.begin()
     Window.focus("map")
   }
@@ -142,8 +142,10 @@ pub view AreaButtons() {
     <button class.primary={not outlining.is_drawing} on.click={toggle_drawing()}>
       if outlining.is_drawing {
         <Icon name={icons.x}/>"Stop drawing"
-      } else {
+      } else if outlining.draft.is_empty() {
         <Icon name={icons.pen_tool}/>"Draw outline"
+      } else {
+        <Icon name={icons.pen_tool}/>"Keep drawing"
       }
     </button>
     <menus.Menu>

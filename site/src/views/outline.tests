@@ -209,7 +209,11 @@ test "an outline can be finished after a look at a scene" {
 // These are read off the page, so a button that's added later is among them.
 fn enabled_buttons(tab: BrowserTab) -> List<Text> {
   labels = tab.screen().split('[').list()[1..].map(rest => Text(rest.cut(']').0))
-  labels.filter(label => not label.ends_with(", disabled")).map(label => label.replace(", on", ""))
+  labels.filter(label => not label.ends_with(", disabled")).map(label => {
+    // A pair's name is followed by its text.
+    (name, text) = label.cut_text("km²: ")
+    if text is none { label.replace(", on", "") } else { "{name}km²" }
+  })
 }
 
 fn expect_draft(tab: BrowserTab, line: Text?) {
