@@ -60,6 +60,22 @@ test "a scene that a filter shuts out stops counting, and comes back with the fi
   expect_coverage(tab, known, ids)
 }
 
+test "a scene that's shut out stays chosen while others are added and removed" {
+  set_time_limit(2m)
+  tab = open_tab("/")
+  tab.click("Add 2")
+  tab.type("Days before", "56")
+  expect tab.texts(css(".in-use b")) == ["Plover 159", "Heron 174", "Heron 176"]
+  tab.click("Heron 172")
+  tab.click("Use this scene")
+  tab.click("Remove Heron 176")
+  suggested = tab.texts(css(".steps li:first-child .scene-line b"))
+  tab.click(css(".steps li:first-child button"))
+  tab.type("Days before", "60")
+  expect tab.texts(css(".in-use b")).sorted()
+    == (suggested + ["Plover 157", "Plover 159", "Heron 172", "Heron 174"]).sorted()
+}
+
 test "holes that can't be filled are measured, with the filter that would help" {
   set_time_limit(2m)
   tab = open_tab("/")
