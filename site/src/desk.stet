@@ -77,6 +77,9 @@ pub fn pick(ids: [Int]) {
   settle()
 }
 
+// Adds to the scenes in use, or removes some.
+pub fn revise(wanted: [Int]) { pick(plan.revise(@views, @picks, wanted)) }
+
 pub fn inspect(id: Int?) { @inspected = id }
 
 pub fn reshape(outline: [Point]) { @current.corners = copy outline }

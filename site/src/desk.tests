@@ -13,6 +13,7 @@ type Move = choose_pair | take_step | remove | sharpness | days_before | days_af
 fn make(move: Move, tab: BrowserTab, known: Model, edit rng: Rng) -> Mission {
   var asked = known.asked
   used = known.in_use()
+  shut_out = known.asked.picks.filter(id => not known.before.has(id) and not known.after.has(id))
   match move {
     :choose_pair => if not used.is_empty() {
       place = rng.below(tab.count(css(".pair")))
@@ -21,7 +22,7 @@ fn make(move: Move, tab: BrowserTab, known: Model, edit rng: Rng) -> Mission {
     }
     :take_step => if tab.count(css(".steps li")) > 0 {
       place = 1 + rng.below(tab.count(css(".steps li")))
-      asked.picks = used + ids_named(tab, known, ".steps li:nth-child(-n+{place})")
+      asked.picks = used + ids_named(tab, known, ".steps li:nth-child(-n+{place})") + shut_out
       tab.click(css(".steps li:nth-child({place}) button"))
     }
     :remove => {
@@ -29,7 +30,7 @@ fn make(move: Move, tab: BrowserTab, known: Model, edit rng: Rng) -> Mission {
       if spare.is_empty() { return asked }
       gone = spare[rng.below(spare.size)]
       tab.click("Remove {known.name(gone)}")
-      asked.picks = used.filter(id => id != gone)
+      asked.picks = used.filter(id => id != gone) + shut_out
     }
     :sharpness => {
       (label, cm) = [("50 cm", 50), ("1.5 m", 150), ("3 m", 300), ("10 m", 1000)][rng.below(4)]

@@ -28,6 +28,17 @@ pub fn resolve(survey: Survey, picks: [Int], best: Pair?) -> List<Int> {
   [pair.before.id, pair.after.id]
 }
 
+// The picks once scenes have been added to those in use, or removed from them, to leave `wanted`.
+pub fn revise(survey: Survey, picks: [Int], wanted: [Int]) -> List<Int> {
+  // Nobody can see a pick that's shut out, so nobody can have meant to drop it.
+  claim every id in picks { is_usable(survey, id) or result.has(id) }
+  claim every id: Int {
+    result.has(id) == (wanted.has(id) or (picks.has(id) and not is_usable(survey, id)))
+  }
+
+  copy wanted
+}
+
 pub fn lists(views: [View], id: Int) -> Bool { views.any(view => view.listing.id == id) }
 
 pub spec fn is_usable(survey: Survey, id: Int) -> Bool {

@@ -36,7 +36,7 @@ view StepRow(index: Int, step: Step) {
   live added = step.plan.size - desk.in_use.size
 
   fn add() {
-    desk.pick(step.plan)
+    desk.revise(step.plan)
     Window.focus("holes")
   }
 

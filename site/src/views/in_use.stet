@@ -33,7 +33,7 @@ view UsedScene(listing: Listing) {
   live is_alone = desk.used_before == [listing.id] or desk.used_after == [listing.id]
 
   fn remove() {
-    desk.pick(desk.in_use.filter(id => id != listing.id))
+    desk.revise(desk.in_use.filter(id => id != listing.id))
     Window.focus("in-use")
   }
 

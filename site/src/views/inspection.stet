@@ -31,7 +31,7 @@ pub view InspectionBar(entry: Entry) {
     } else if not desk.in_use.is_empty() {
       <button
         on.click={
-          desk.pick(desk.in_use + [entry.listing.id])
+          desk.revise(desk.in_use + [entry.listing.id])
           Window.focus("map")
         }
       >
