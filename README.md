@@ -26,7 +26,7 @@ Click a scene in the timeline or the table to see it by itself. Changes can be u
 - Pairs that show the same amount of ground are ordered by sharpness, and then by how close in time their scenes are.
 - Single scenes that show the same amount stay in the catalog's order, which is that of the numbers in their names. "Listed as clear" is about the whole scene, so it only orders the table if you sort by that column.
 - Each suggestion is the one that gains the most ground for each scene that it adds. That needn't be the shortest way to fill every hole.
-- Scenes that you've chosen stay chosen as you move a corner or a filter, and stop counting while a filter shuts them out. If that empties a side, the best pair takes over. Adding or removing a scene forgets any that are shut out at the time. A new outline starts afresh.
+- Scenes that you've chosen stay chosen as you move a corner or a filter, and stop counting while a filter shuts them out. If that empties a side, the best pair takes over. Adding or removing a scene keeps any that are shut out at the time. Choosing a pair, or a new outline, starts afresh.
 - Percentages round down, so 100% means that there are no holes.
 - The date can be from 2000 to 2099. The flood comes on that day, and the scenes repeat every 365 days, so there are always some on both sides.
 

@@ -36,7 +36,7 @@ pub fn revise(survey: Survey, picks: [Int], wanted: [Int]) -> List<Int> {
     result.has(id) == (wanted.has(id) or (picks.has(id) and not is_usable(survey, id)))
   }
 
-  copy wanted
+  wanted + picks.filter(id => not lists(survey.before, id) and not lists(survey.after, id))
 }
 
 pub fn lists(views: [View], id: Int) -> Bool { views.any(view => view.listing.id == id) }
