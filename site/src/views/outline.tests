@@ -249,3 +249,15 @@ test "only the controls that are meant to can take corners from an unfinished ou
   tab.visit("/#{link.write(mission.example(11))}")
   expect_draft(tab, line)
 }
+
+test "a second finger doesn't take the corner that the first is holding" {
+  set_time_limit(2m)
+  tab = open_tab("/")
+  corners = model.opening().corners
+  tab.finger_down(css("svg.handles"), F64(corners[0].x), F64(corners[0].y))
+  tab.finger_down(css("svg.handles"), F64(corners[3].x), F64(corners[3].y), finger: 2)
+  tab.finger_move(css("svg.handles"), 950.0, 340.0, finger: 2)
+  tab.finger_up(finger: 2)
+  tab.finger_up()
+  expect corners_shown(tab) == corners
+}
