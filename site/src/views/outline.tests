@@ -261,3 +261,29 @@ test "a second finger doesn't take the corner that the first is holding" {
   tab.finger_up()
   expect corners_shown(tab) == corners
 }
+
+test "a drag follows its own finger to the end, wherever another one lands" {
+  set_time_limit(2m)
+  tab = open_tab("/")
+  handles = css("svg.handles")
+  corners = model.opening().corners
+
+  // These are a corner, the middle of an edge, and open ground.
+  spots = [corners[2], outlining.middle_of_edge(corners, 4), Point { x: 200, y: 600 }]
+  for first in [corners[0], outlining.middle_of_edge(corners, 0)] {
+    for second in spots {
+      tab.finger_down(handles, F64(first.x), F64(first.y))
+      tab.finger_move(handles, 300.0, 300.0)
+      held = corners_shown(tab)
+      tab.finger_down(handles, F64(second.x), F64(second.y), finger: 2)
+      tab.finger_move(handles, 1000.0, 600.0, finger: 2)
+      tab.finger_up(finger: 2)
+      expect corners_shown(tab) == held
+      tab.finger_move(handles, 350.0, 400.0)
+      tab.finger_up()
+      expect corners_shown(tab).count(corner => is_near(corner, 350, 400)) == 1
+      tab.click("Undo")
+      expect corners_shown(tab) == corners and tab.is_disabled("Undo")
+    }
+  }
+}
