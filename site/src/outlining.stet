@@ -10,8 +10,9 @@ import ./rules/grid { Point }
 pub var draft: List<Point> = []
 pub var is_drawing = false
 
-// The position in the outline of the corner that's being dragged.
-pub var held: Int? = none
+// A drag: the corner's position in the outline, and the id of the mouse or finger that has it.
+pub data Grip { corner: Int, pointer: Int }
+pub var held: Grip? = none
 
 pub live can_finish = @is_drawing and @draft.size >= fewest_corners
 
@@ -59,16 +60,16 @@ pub fn interrupt() {
   @is_drawing = false
 }
 
-pub fn grab(index: Int) {
+pub fn grab(index: Int, pointer: Int) {
   if @held is not none { return }
   desk.settle()
-  @held = index
+  @held = Grip { corner: index, pointer }
 }
 
 // Puts a new corner in the middle of the edge that starts at `index`, and takes hold of it.
-pub fn split_edge(index: Int) {
+pub fn split_edge(index: Int, pointer: Int) {
   if @held is not none { return }
-  grab(index + 1)
+  grab(index + 1, pointer)
   var corners = copy desk.corners
   corners.insert(index + 1, middle_of_edge(corners, index))
   desk.reshape(corners)
@@ -79,7 +80,9 @@ pub fn middle_of_edge(corners: [Point], index: Int) -> Point {
   Point { x: (from.x + to.x) / 2, y: (from.y + to.y) / 2 }
 }
 
-pub fn drag_to(point: Point) { move_corner(@held else return, point) }
+pub fn is_held_by(pointer: Int) -> Bool { @held?.pointer == pointer }
+
+pub fn drag_to(point: Point) { move_corner(@held?.corner else return, point) }
 
 pub fn release() {
   @held = none

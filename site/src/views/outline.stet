@@ -20,9 +20,9 @@ pub view Handles() {
   <svg
     class="handles"
     viewBox="0 0 {grid.width} {grid.height}"
-    on.pointermove={outlining.drag_to(point_under(event))}
-    on.pointerup={if outlining.held is not none { outlining.release() }}
-    on.pointercancel={outlining.interrupt()}
+    on.pointermove={if outlining.is_held_by(event.id) { outlining.drag_to(point_under(event)) }}
+    on.pointerup={if outlining.is_held_by(event.id) { outlining.release() }}
+    on.pointercancel={if outlining.is_held_by(event.id) { outlining.interrupt() }}
   >
     <g>
       for i in 0..desk.corners.size {
@@ -34,7 +34,7 @@ pub view Handles() {
           on.pointerdown={
             if event.button == 0 {
               event.stop_propagation()
-              outlining.split_edge(i)
+              outlining.split_edge(i, event.id)
             }
           }
           on.pointermove={}
@@ -70,7 +70,7 @@ view Corner(index: Int, corner: Point) {
     on.pointerdown={
       if event.button == 0 {
         event.stop_propagation()
-        outlining.grab(index)
+        outlining.grab(index, event.id)
       }
     }
     on.pointermove={}

@@ -269,13 +269,17 @@ test "a drag follows its own finger to the end, wherever another one lands" {
   corners = model.opening().corners
 
   // These are a corner, the middle of an edge, and open ground.
-  spots = [corners[2], outlining.middle_of_edge(corners, 4), Point { x: 200, y: 600 }]
+  spots = [
+    (handles, corners[2]),
+    (handles, outlining.middle_of_edge(corners, 4)),
+    (css("svg:has(.village)"), Point { x: 200, y: 600 }),
+  ]
   for first in [corners[0], outlining.middle_of_edge(corners, 0)] {
-    for second in spots {
+    for (layer, second) in spots {
       tab.finger_down(handles, F64(first.x), F64(first.y))
       tab.finger_move(handles, 300.0, 300.0)
       held = corners_shown(tab)
-      tab.finger_down(handles, F64(second.x), F64(second.y), finger: 2)
+      tab.finger_down(layer, F64(second.x), F64(second.y), finger: 2)
       tab.finger_move(handles, 1000.0, 600.0, finger: 2)
       tab.finger_up(finger: 2)
       expect corners_shown(tab) == held
