@@ -117,3 +117,19 @@ test "the bar of coverage and the scale bar are drawn to scale" {
   wait(1s)
   expect tab.bounding_box(css(".scale-bar", text: "2 km")).width.is_near(frame.width / 6.0, 1.0)
 }
+
+fn expect_in_sight(tab: BrowserTab, target: Str) {
+  frame = tab.bounding_box(css(".frame"))
+  expect tab.bounding_box(css(".zoomable-frame")) == frame
+  expect tab.bounding_box(target).overlaps(frame)
+}
+
+test "a corner that's reached by Tab on a zoomed map is shown, and the map stays in its frame" {
+  set_time_limit(2m)
+  tab = open_tab("/")
+  tab.click("Zoom in")
+  tab.click("Zoom in")
+  tab.press_in("Corner 3", "tab")
+  wait(1s)
+  expect_in_sight(tab, "Corner 4")
+}
