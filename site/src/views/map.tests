@@ -133,3 +133,29 @@ test "a corner that's reached by Tab on a zoomed map is shown, and the map stays
   wait(1s)
   expect_in_sight(tab, "Corner 4")
 }
+
+test "at any zoom, the corner that has the keys is in sight, wherever they take it" {
+  set_time_limit(5m)
+  tab = open_tab("/")
+  for _ in 0..3 {
+    tab.click("Zoom in")
+    wait(1s)
+    for number in 1..=6 {
+      tab.focus("Corner {number}")
+      wait(1s)
+      expect_in_sight(tab, "Corner {number}")
+    }
+
+    tab.focus("Before and after divider")
+    tab.press("end")
+    expect_in_sight(tab, css(".divider .handle"))
+  }
+
+  // The frame is now 24 cells across and 16 down, so each of these would leave it.
+  tab.focus("Corner 1")
+  for key in ["left", "down", "right", "up"] {
+    for _ in 0..15 { tab.press(key) }
+    wait(1s)
+    expect_in_sight(tab, "Corner 1")
+  }
+}
