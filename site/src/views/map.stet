@@ -28,6 +28,15 @@ pub view MapPanel() {
     }
   }
 
+  fn bring_into_sight(corner: Point) {
+    if outlining.held is not none or is_in_frame(corner, @zoom) { return }
+    (x, y) = (F64(corner.x) / F64(grid.width), F64(corner.y) / F64(grid.height))
+    @zoom = Zoom.new(scale: @zoom.scale, x: x, y: y)
+
+    // The browser scrolls the page to where a corner is as it takes the focus.
+    Window.scroll_into_view("map")
+  }
+
   <section
     id="map"
     class="panel map-panel"
@@ -46,7 +55,12 @@ pub view MapPanel() {
     </div>
     <div class="frame">
       <Zoomable label="Landscape" zoom={edit @zoom} most={most_zoom}>
-        <Layers scale={@zoom.scale} divider={@divider_on_map} marks_holes={@marks_holes}/>
+        <Layers
+          scale={@zoom.scale}
+          divider={@divider_on_map}
+          marks_holes={@marks_holes}
+          on.steer={bring_into_sight(value)}
+        />
       </Zoomable>
       if @is_comparing { <Divider place={edit @divider}/> }
       <ScaleBar scale={@zoom.scale}/>
@@ -75,7 +89,7 @@ fn is_in_frame(point: Point, zoom: Zoom) -> Bool {
 }
 
 // The comparison stays painted under whatever else is shown, so that it comes back at once.
-view Layers(scale: F64, divider: F64, marks_holes: Bool) {
+view Layers(scale: F64, divider: F64, marks_holes: Bool, on.steer: Point) {
   <div class="layers" style.--zoom="{scale}">
     <Imagery class="picture" ids={desk.used_before} label="Before the disaster"/>
     <div class="picture" style.clip-path="inset(0 0 0 {divider}%)">
@@ -91,7 +105,7 @@ view Layers(scale: F64, divider: F64, marks_holes: Bool) {
       }
       <Overlay scale={scale} marks_holes={marks_holes}/>
       <VillageNames/>
-      <Handles/>
+      <Handles on.steer={on.steer(value)}/>
     }
   </div>
 }

@@ -121,7 +121,8 @@ test "the bar of coverage and the scale bar are drawn to scale" {
 fn expect_in_sight(tab: BrowserTab, target: Str) {
   frame = tab.bounding_box(css(".frame"))
   expect tab.bounding_box(css(".zoomable-frame")) == frame
-  expect tab.bounding_box(target).overlaps(frame)
+  box = tab.bounding_box(target)
+  expect box.overlaps(frame) and 0.0 <= box.y < 800.0
 }
 
 test "a corner that's reached by Tab on a zoomed map is shown, and the map stays in its frame" {
@@ -132,6 +133,15 @@ test "a corner that's reached by Tab on a zoomed map is shown, and the map stays
   tab.press_in("Corner 3", "tab")
   wait(1s)
   expect_in_sight(tab, "Corner 4")
+
+  // The browser would scroll the page down to where this one was before the map moved.
+  tab.click("Places")
+  tab.click("The whole map")
+  tab.click("Zoom in")
+  tab.click("Zoom in")
+  tab.press_in("Corner 2", "tab")
+  wait(1s)
+  expect_in_sight(tab, "Corner 3")
 }
 
 test "at any zoom, the corner that has the keys is in sight, wherever they take it" {

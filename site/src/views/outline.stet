@@ -16,7 +16,8 @@ fn point_under(event: PointerEvent) -> Point {
 }
 
 // A press that's stopped here doesn't reach the frame, which would take it as the start of a pan.
-pub view Handles() {
+// `on.steer` is told where the corner that has the keys is, whenever that changes.
+pub view Handles(on.steer: Point) {
   <svg
     class="handles"
     viewBox="0 0 {grid.width} {grid.height}"
@@ -41,11 +42,11 @@ pub view Handles() {
         />
       }
     </g>
-    for i, corner in desk.corners key i { <Corner index={i} corner={corner}/> }
+    for i, corner in desk.corners key i { <Corner index={i} corner={corner} on.steer={on.steer(value)}/> }
   </svg>
 }
 
-view Corner(index: Int, corner: Point) {
+view Corner(index: Int, corner: Point, on.steer: Point) {
   fn press(event: KeyEvent) {
     match event.key {
       "ArrowLeft" => outlining.nudge(index, -1, 0)
@@ -56,6 +57,7 @@ view Corner(index: Int, corner: Point) {
       else => return
     }
 
+    if desk.corners.get(index) is some(moved) { on.steer(moved) }
     event.prevent_default()
     event.stop_propagation()
   }
@@ -78,6 +80,7 @@ view Corner(index: Int, corner: Point) {
       event.stop_propagation()
       outlining.remove_corner(index)
     }
+    on.focus={on.steer(corner)}
     on.keydown={press(event)}
   />
 }
