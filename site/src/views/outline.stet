@@ -42,7 +42,9 @@ pub view Handles(on.steer: Point) {
         />
       }
     </g>
-    for i, corner in desk.corners key i { <Corner index={i} corner={corner} on.steer={on.steer(value)}/> }
+    for i, corner in desk.corners key i {
+      <Corner index={i} corner={corner} on.steer={on.steer(value)}/>
+    }
   </svg>
 }
 

@@ -291,3 +291,12 @@ test "a drag follows its own finger to the end, wherever another one lands" {
     }
   }
 }
+
+test "a corner can be added by the keys" {
+  set_time_limit(2m)
+  tab = open_tab("/")
+  tab.press_in("Corner 1", "enter")
+  expect corners_shown(tab).size == 7
+  tab.press("up")
+  expect corners_shown(tab)[1] == Point { x: 557, y: 214 }
+}
