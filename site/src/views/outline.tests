@@ -300,3 +300,33 @@ test "a corner can be added by the keys" {
   tab.press("up")
   expect corners_shown(tab)[1] == Point { x: 557, y: 214 }
 }
+
+// Adding, moving and removing corners is enough to make any outline, to within a cell.
+test "the keys add, move and remove each corner just as the mouse does" {
+  set_time_limit(5m)
+  tab = open_tab("/")
+  for i, corner in model.opening().corners {
+    name = "Corner {i + 1}"
+    tab.click(css(".middle:nth-child({i + 1})"))
+    expect_same_by_key(tab, name, "enter")
+    tab.hover(name)
+    tab.pointer_down()
+    tab.point_at(css("svg.handles"), F64(corner.x + 10), F64(corner.y))
+    tab.pointer_up()
+    expect_same_by_key(tab, name, "right")
+    tab.double_click(name)
+    expect_same_by_key(tab, name, "delete")
+  }
+}
+
+// The mouse has just made one change to the opening outline.
+fn expect_same_by_key(tab: BrowserTab, corner: Str, key: Str) {
+  by_mouse = corners_shown(tab)
+  tab.click("Undo")
+  tab.press_in(corner, key)
+  by_key = corners_shown(tab)
+  expect by_key != model.opening().corners and by_key.size == by_mouse.size
+  for i, point in by_key { expect is_near(by_mouse[i], point.x, point.y) }
+  tab.click("Undo")
+  expect corners_shown(tab) == model.opening().corners
+}
