@@ -70,6 +70,17 @@ pub fn grab(index: Int, pointer: Int) {
 pub fn split_edge(index: Int, pointer: Int) {
   if @held is not none { return }
   grab(index + 1, pointer)
+  insert_after(index)
+}
+
+// The same for the keys, which have nothing to let go of.
+pub fn add_corner(index: Int) {
+  if @held is not none { return }
+  insert_after(index)
+  desk.settle()
+}
+
+fn insert_after(index: Int) {
   var corners = copy desk.corners
   corners.insert(index + 1, middle_of_edge(corners, index))
   desk.reshape(corners)

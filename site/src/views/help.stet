@@ -11,7 +11,7 @@ pub view Help(on.close) {
     <ol>
       <li>
         <b>"Outline the area."</b>
-        " Draw it, or drag its corners. Drag a white dot to add a corner, and double-click a corner to remove it. A corner also takes the arrow keys and Delete."
+        " Draw it, or drag its corners. Drag a white dot to add a corner, and double-click a corner to remove it. On a corner, the arrow keys move it, Enter adds another after it, and Delete removes it."
       </li>
       <li>
         <b>"Enter the date, and set the filters."</b>

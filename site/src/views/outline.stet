@@ -56,6 +56,10 @@ view Corner(index: Int, corner: Point, on.steer: Point) {
       "ArrowUp" => outlining.nudge(index, 0, -1)
       "ArrowDown" => outlining.nudge(index, 0, 1)
       "Delete" | "Backspace" => outlining.remove_corner(index)
+      "Enter" => {
+        outlining.add_corner(index)
+        Window.focus("corner-{index + 1}")
+      }
       else => return
     }
 
@@ -65,6 +69,7 @@ view Corner(index: Int, corner: Point, on.steer: Point) {
   }
 
   <circle
+    id="corner-{index}"
     class="corner"
     role="button"
     tabindex="0"
