@@ -19,13 +19,23 @@ pub fn advise(scenes: [Scene], area: Area, event: Date, filters: Filters) -> Lis
           - fillable(Survey(scenes, area, event, filters))
   }
 
+  // A filter that would help by itself is never passed over.
+  claim every loosening: Loosening {
+    result.any(tip => tip.loosening == loosening)
+      or fillable(Survey(scenes, area, event, loosen(filters, loosening)))
+        <= fillable(Survey(scenes, area, event, filters))
+  }
+
   now = most_comparable(Survey(scenes, area, event, filters))
   if now == area.cells.size { return [] }
-  Loosening.all.filter_map(loosening => {
+  var tips = List<Advice>()
+  for loosening in Loosening.all {
     looser = loosen(filters, loosening)
     gain = most_comparable(Survey(scenes, area, event, looser)) - now
-    if gain > 0 { Advice { loosening, filters: looser, gain } } else { none }
-  })
+    if gain > 0 { tips.push(Advice { loosening, filters: looser, gain }) }
+  }
+
+  tips
 }
 
 pub fn most_comparable(survey: Survey) -> Int {
@@ -51,6 +61,8 @@ spec fn loosens_only(loosening: Loosening, from: Filters, to: Filters) -> Bool {
 }
 
 fn loosen(filters: Filters, loosening: Loosening) -> Filters {
+  claim loosens_only(loosening, filters, result)
+
   match loosening {
     :any_sharpness => Filters { ..filters, max_pixel_cm: scene.coarsest_cm }
     :older => Filters { ..filters, max_days_before: scene.max_days }

@@ -5,6 +5,7 @@ import ../rules/grid
 // This rounds down, so that "100%" always means that there are no holes.
 pub fn percent(part: Int, whole: Int) -> Text {
   claim if 0 < part <= whole { (result == "100%") == (part == whole) }
+  claim if 0 < whole <= part * 100 { result == "{part * 100 / whole}%" }
 
   if part == 0 { return "0%" }
   hundredths = part * 100 / whole
