@@ -9,12 +9,20 @@ It's a web page with no server, written in Stet. Stet's pages are experimental, 
     stet prove
     stet release        # writes the site to site/dist
 
+## Questions for the owner
+
+1. **Should a cloud just outside the outline count?** The brief says that clouds outside have no effect. That holds for the area's cells, but a cell on the edge reaches up to 140 m beyond the drawn line, and a cloud on that sliver hides it. Of 120 village areas that were tried, this changed the best pair in 2, and no pair's score by more than 0.24 km². To be exact, the page would have to leave out every cell that the line cuts, or count a cell that's partly clouded.
+2. **When a filter empties one side, should the other side's chosen scenes stay in use?** Today the best pair takes over both sides. Loosening the filter brings everything back, but adding a scene meanwhile builds on that pair, and drops the usable scenes that it replaced, short of Undo. The alternative is to refill only the empty side.
+3. **Should a tip loosen two filters at once?** Each loosens one, so there's none if it would take two, as with limits of one day on each side. With limits of 7 days before and 3 after, 10 of those 120 areas had holes and no tip.
+4. **Should suggestions drop a scene that later ones make unnecessary?** They don't, and taking them all left a spare scene in 2 of those 120 areas.
+5. **Should an unfinished outline outlast a reload?** It doesn't, since the address only holds finished ones.
+
 ## Using it
 
-1. **Outline an area.** Draw one, drag the corners of the one that's there, or choose a place.
+1. **Outline an area.** Draw one, drag the corners of the one that's there, or choose a place. With a keyboard, Tab to a corner: the arrows move it, Enter adds another, and Delete removes it.
 2. **Enter the date of the disaster,** and filter the scenes by sharpness, age and permission to trace.
 3. **Choose a pair.** Slide the divider across the map to compare before with after. Holes are hatched in the color of the side that hides them.
-4. **Fill the holes** with the suggested scenes. If some can't be filled, the page says which filter would help.
+4. **Fill the holes** with the suggested scenes. If some can't be filled, the page names each filter that would help by itself.
 
 Click a scene in the timeline or the table to see it by itself. Changes can be undone, the address keeps your work as a link, and the scenes in use can be downloaded as CSV.
 
@@ -27,6 +35,8 @@ Click a scene in the timeline or the table to see it by itself. Changes can be u
 - Single scenes that show the same amount stay in the catalog's order, which is that of the numbers in their names. "Listed as clear" is about the whole scene, so it only orders the table if you sort by that column.
 - Each suggestion is the one that gains the most ground for each scene that it adds. That needn't be the shortest way to fill every hole.
 - Scenes that you've chosen stay chosen as you move a corner or a filter, and stop counting while a filter shuts them out. If that empties a side, the best pair takes over. Adding or removing a scene keeps any that are shut out at the time. Choosing a pair, or a new outline, starts afresh.
+- An unfinished outline is kept until you finish it or give up, by Escape or "Stop drawing". If anything else interrupts it, "Keep drawing" goes back to it. While you draw, Undo takes back a corner.
+- The address follows the page within a moment, even after a damaged link. An address with no link opens the example.
 - Percentages round down, so 100% means that there are no holes.
 - The date can be from 2000 to 2099. The flood comes on that day, and the scenes repeat every 365 days, so there are always some on both sides.
 
@@ -39,14 +49,15 @@ These are proved for every catalog, area, date and choice of filters. The files 
 | A cell is comparable if, and only if, it's clear in a chosen scene from before the event and in one from after, both of which pass the filters. | promises.stet, coverage.stet |
 | A scene passes the filters just when it meets the limits on sharpness, age and tracing, and a reason that's given for leaving one out is true of it. While tracing is required, each cell that counts can be traced on both sides. | scene.stet, promises.stet |
 | No cell counts twice. The area lists each cell once, the total is a count of those cells, and a scene that only overlaps what its side already shows adds nothing. Adding a scene never lowers the total. | area.stet, coverage.stet |
-| Clouds outside the area have no effect on the ranking of pairs or of single scenes, even in a tie. Two catalogs that differ only out there give the same lists, and the same input to the suggestions. | ranking.stet, singles.stet, survey.stet |
+| Clouds outside the area's cells have no effect on the ranking of pairs or of single scenes, even in a tie. Two catalogs that differ only out there give the same lists, and the same input to the suggestions. | ranking.stet, singles.stet, survey.stet |
 | Each pair's score is the number of the area's cells that are clear in both of its scenes. Every pair that has any is listed, in order of score, then sharpness, then closeness in time. | ranking.stet |
 | Each single scene is ranked once, by the number of the area's cells that are clear in it, with ties in the catalog's order. | singles.stet |
 | Every scene in use passes the filters, whatever was chosen. If the chosen scenes that pass include one on each side, just those are in use. Otherwise the best pair is, if there is one. | promises.stet, plan.stet |
+| Adding or removing a scene never drops a chosen scene that a filter is shutting out. | plan.stet |
 | A suggestion names one or two scenes that pass the filters, and that are neither in use nor in an earlier suggestion. It gains some ground, and exactly as much as it says. Suggestions come to an end, but only when every hole that's left is hidden in all the usable scenes on one side. | promises.stet, suggestions.stet |
-| A tip about a filter changes no other filter, and makes exactly as much more ground fillable as it says. | advice.stet |
+| Each filter that would help by itself gets a tip. A tip changes no other filter, and makes exactly as much more ground fillable as it says. | advice.stet |
 | Moving the scenes round the disaster changes only their dates, each by a multiple of 365 days, to within 182 days of it. None is lost, and each keeps the id that the page finds it by. | world/archive.stet |
-| A share of the area is written as "100%" only if it's all of it. | views/words.stet |
+| A share of 1% or more is written rounded down, and as "100%" only if it's all of the area. | views/words.stet |
 
 **Where the proofs stop.** They're about what these functions return, and leave out a call that panics. They take the scenes' masks and the test for being inside an outline as given, and count days by Stet's own calendar. No claim covers how desk.stet passes one function's answer to the next, or what a view draws or downloads. In particular, the table sorts the ranked scenes again, and it's only tested that this leaves their ties alone.
 
@@ -57,14 +68,14 @@ These are proved for every catalog, area, date and choice of filters. The files 
 - which cells an outline encloses, and how a scene's outline and clouds become its mask
 - that no pair, and no scene in use, is listed twice
 - that each suggestion gains the most for each scene that it adds, and names no scene that it doesn't need
-- that every filter that would help gets a tip, and which listing is called misleading
+- which listing is called misleading
 - all that the page shows and does. Page tests compare it with a plain model (site/src/model.tests), which works out the scenes' dates for itself. They read back:
   - the figures and hatched cells, and the pairs on leap days and at both ends of the range of dates
   - every row of the table, for an area with many ties
   - the scenes in use, their permissions and the download, with chosen scenes shut out for each reason
   - the pairs, the holes, the suggestions, the scenes in use and the download after each step of two long sessions (site/src/desk.tests)
 
-Page tests also sample the pictures' pixels, and try drawing, interrupted drags, undo and links. After every event in any of them, a `tested claim` in desk.stet checks that the scenes in use pass the filters.
+Page tests also sample the pictures' pixels, and try drawing, every button in the middle of a drawing, interrupted drags, two fingers, the keys on a zoomed map, undo and links. After every event in any of them, `tested claim`s check that the scenes in use pass the filters (desk.stet), and that the address opens what the page shows or is about to be written (sharing.stet).
 
 ## The code
 

@@ -26,7 +26,9 @@ pub view Help(on.close) {
         "A cell counts if it's clear in a scene from before and in one from after. It's hidden if any of it is under cloud or beyond the scene's edge."
       </li>
       <li>"A cell counts once, however many scenes show it."</li>
-      <li>"Clouds outside your outline make no difference to the ranking."</li>
+      <li>
+        "Clouds outside your area's cells make no difference to the ranking. A cell on the edge can reach a little beyond your outline."
+      </li>
       <li>
         "A scene from the day of the disaster isn't used, since it could be from either side."
       </li>
