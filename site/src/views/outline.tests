@@ -330,3 +330,13 @@ fn expect_same_by_key(tab: BrowserTab, corner: Str, key: Str) {
   tab.click("Undo")
   expect corners_shown(tab) == model.opening().corners
 }
+
+test "a double click on the first corner closes the outline, and keeps that corner" {
+  set_time_limit(2m)
+  tab = open_tab("/")
+  tab.click("Draw outline")
+  click_map(tab, triangle + [(100.0, 600.0)])
+  tab.point_at(css("svg.draft"), 200.0, 300.0)
+  tab.double_click(css("svg.draft"))
+  expect corners_shown(tab).size == 4
+}
