@@ -340,3 +340,32 @@ test "a double click on the first corner closes the outline, and keeps that corn
   tab.double_click(css("svg.draft"))
   expect corners_shown(tab).size == 4
 }
+
+test "wherever a click makes a handle, a double click gives the same outline" {
+  set_time_limit(5m)
+  tab = open_tab("/")
+  drawn = triangle[..] + [(100.0, 600.0)]
+  for (x, y) in [drawn[0], drawn[3]] {
+    tab.click("Draw outline")
+    click_map(tab, drawn + [(x, y)])
+    by_one_click = corners_shown(tab)
+    tab.click("Draw outline")
+    click_map(tab, drawn)
+    tab.point_at(css("svg.draft"), x, y)
+    tab.double_click(css("svg.draft"))
+    expect corners_shown(tab) == by_one_click
+  }
+
+  for edge in 1..=4 {
+    dot = css(".middle:nth-child({edge})")
+    tab.click(dot)
+    by_one_click = corners_shown(tab)
+    tab.click("Undo")
+
+    // The new corner takes this one's number, and mustn't be taken to have had its click.
+    tab.click("Corner {edge % 4 + 1}")
+    tab.double_click(dot)
+    expect corners_shown(tab) == by_one_click
+    tab.click("Undo")
+  }
+}
