@@ -49,6 +49,9 @@ pub view Handles(on.steer: Point) {
 }
 
 view Corner(index: Int, corner: Point, on.steer: Point) {
+  // A double click's first half may be what put this corner here, and then it isn't to be removed.
+  var had_first_click = false
+
   fn press(event: KeyEvent) {
     match event.key {
       "ArrowLeft" => outlining.nudge(index, -1, 0)
@@ -83,9 +86,11 @@ view Corner(index: Int, corner: Point, on.steer: Point) {
       }
     }
     on.pointermove={}
+    on.click={if event.click_count == 1 { @had_first_click = true }}
+    on.blur={@had_first_click = false}
     on.dblclick={
       event.stop_propagation()
-      outlining.remove_corner(index)
+      if @had_first_click { outlining.remove_corner(index) }
     }
     on.focus={on.steer(corner)}
     on.keydown={press(event)}
