@@ -16,6 +16,9 @@ pub fn expect_pairs(tab: BrowserTab, known: Model) {
   expect tab.texts(css(".score small")) == best.map(ids => model.square_km(known.comparable(ids)))
 }
 
+// As in "85%, 30.68 km² of 35.84 km²".
+pub fn headline(tab: BrowserTab) -> Text { tab.texts(css(".summary b, .summary small")).join(", ") }
+
 // Reads back the headline, the legend, and the cells that are hatched on the map.
 pub fn expect_coverage(tab: BrowserTab, known: Model, ids: [Int]) {
   cells = known.comparable(ids)

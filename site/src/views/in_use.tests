@@ -1,8 +1,8 @@
-import test_tabs { css, open_tab }
+import test_tabs { BrowserTab, css, open_tab }
 import time { Date }
 import ../link
 import ../model { Model }
-import ../pages { expect_in_use }
+import ../pages { expect_in_use, headline }
 
 with test_tabs
 
@@ -56,4 +56,21 @@ test "the download follows the best pair when it takes over, and there's none wi
   tab.type("Days after", "1")
   asked.filters.max_days_after = 1
   expect_in_use(tab, Model(asked), [])
+}
+
+fn names_in_use(tab: BrowserTab) -> List<Text> { tab.texts(css(".in-use b")) }
+
+test "a filter that empties one side costs no scene that was chosen on the other" {
+  set_time_limit(2m)
+  tab = open_tab("/")
+  tab.click("Add 2")
+  tab.type("Days before", "30")
+  suggested = tab.texts(css(".steps li:first-child .scene-line b"))
+  tab.click(css(".steps li:first-child button"))
+  meanwhile = headline(tab)
+  tab.type("Days before", "60")
+  expect names_in_use(tab).sorted()
+    == ["Heron 168", "Heron 172", "Heron 174", "Heron 176", "Plover 157", "Plover 159"]
+  expect headline(tab) == "99%, 35.68 km² of 35.84 km²"
+  expect suggested == ["Heron 168"] and meanwhile == "99%, 35.56 km² of 35.84 km²"
 }
