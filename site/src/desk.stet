@@ -67,6 +67,10 @@ pub live steps = suggestions.suggest(@views, @in_use)
 // The rules' proofs stop where their answers are put together here, so each page test checks that.
 tested claim every id in @in_use { @listed[id].is_usable() }
 
+tested claim @in_use.is_empty() or every id, entry in @listed {
+  if @picks.has(id) and entry.is_usable() { @in_use.has(id) }
+}
+
 pub fn set_event(day: EventDate) { @current.event = day }
 
 pub fn set_filters(chosen: Filters) { @current.filters = chosen }

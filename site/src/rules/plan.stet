@@ -21,6 +21,9 @@ pub fn resolve(survey: Survey, picks: [Int], best: Pair?) -> List<Int> {
 
   claim result.is_empty() or has_both_sides(survey, result)
 
+  // Adding or removing a scene builds on those in use, so a usable pick that's left out is lost.
+  claim result.is_empty() or every id in picks { result.has(id) or not is_usable(survey, id) }
+
   before = picks.filter(id => lists(survey.before, id))
   after = picks.filter(id => lists(survey.after, id))
   if not before.is_empty() and not after.is_empty() { return before + after }
