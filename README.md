@@ -12,10 +12,9 @@ It's a web page with no server, written in Stet. Stet's pages are experimental, 
 ## Questions for the owner
 
 1. **Should a cloud just outside the outline count?** The brief says that clouds outside have no effect. That holds for the area's cells, but a cell on the edge reaches up to 140 m beyond the drawn line, and a cloud on that sliver hides it. Of 120 village areas that were tried, this changed the best pair in 2, and no pair's score by more than 0.24 km². To be exact, the page would have to leave out every cell that the line cuts, or count a cell that's partly clouded.
-2. **When a filter empties one side, should the other side's chosen scenes stay in use?** Today the best pair takes over both sides. Loosening the filter brings everything back, but adding a scene meanwhile builds on that pair, and drops the usable scenes that it replaced, short of Undo. The alternative is to refill only the empty side.
-3. **Should a tip loosen two filters at once?** Each loosens one, so there's none if it would take two, as with limits of one day on each side. With limits of 7 days before and 3 after, 10 of those 120 areas had holes and no tip.
-4. **Should suggestions drop a scene that later ones make unnecessary?** They don't, and taking them all left a spare scene in 2 of those 120 areas.
-5. **Should an unfinished outline outlast a reload?** It doesn't, since the address only holds finished ones.
+2. **Should a tip loosen two filters at once?** Each loosens one, so there's none if it would take two, as with limits of one day on each side. With limits of 7 days before and 3 after, 10 of those 120 areas had holes and no tip.
+3. **Should suggestions drop a scene that later ones make unnecessary?** They don't, and taking them all left a spare scene in 2 of those 120 areas.
+4. **Should an unfinished outline outlast a reload?** It doesn't, since the address only holds finished ones.
 
 ## Using it
 
@@ -34,7 +33,9 @@ Click a scene in the timeline or the table to see it by itself. Changes can be u
 - Pairs that show the same amount of ground are ordered by sharpness, and then by how close in time their scenes are.
 - Single scenes that show the same amount stay in the catalog's order, which is that of the numbers in their names. "Listed as clear" is about the whole scene, so it only orders the table if you sort by that column.
 - Each suggestion is the one that gains the most ground for each scene that it adds. That needn't be the shortest way to fill every hole.
-- Scenes that you've chosen stay chosen as you move a corner or a filter, and stop counting while a filter shuts them out. If that empties a side, the best pair takes over. Adding or removing a scene keeps any that are shut out at the time. Choosing a pair, or a new outline, starts afresh.
+- Scenes that you've chosen stay chosen as you move a corner or a filter, and stop counting while a filter shuts them out. Adding or removing a scene keeps any that are shut out at the time. Choosing a pair, or a new outline, starts afresh.
+- If chosen scenes pass the filters on just one side, they stay in use, and one scene **stands in** on the other. It's the usable scene that makes the most ground comparable with them, even if that's none. A tie goes to the sharper, then the one nearer the disaster, then the catalog's order. If that side has no usable scene, nothing is in use, and your choices are kept. If no chosen scene passes on either side, the best pair takes over.
+- A stand-in gives way when a chosen scene on its side passes again. Adding or removing a scene makes the stand-in, or the best pair, chosen.
 - An unfinished outline is kept until you finish it or give up, by Escape or "Stop drawing". If anything else interrupts it, "Keep drawing" goes back to it. While you draw, Undo takes back a corner.
 - The address follows the page within a moment, even after a damaged link. An address with no link opens the example.
 - Percentages round down, so 100% means that there are no holes.
@@ -52,7 +53,8 @@ These are proved for every catalog, area, date and choice of filters. The files 
 | Clouds outside the area's cells have no effect on the ranking of pairs or of single scenes, even in a tie. Two catalogs that differ only out there give the same lists, and the same input to the suggestions. | ranking.stet, singles.stet, survey.stet |
 | Each pair's score is the number of the area's cells that are clear in both of its scenes. Every pair that has any is listed, in order of score, then sharpness, then closeness in time. | ranking.stet |
 | Each single scene is ranked once, by the number of the area's cells that are clear in it, with ties in the catalog's order. | singles.stet |
-| Every scene in use passes the filters, whatever was chosen. If the chosen scenes that pass include one on each side, just those are in use. Otherwise the best pair is, if there is one. | promises.stet, plan.stet |
+| Every scene in use passes the filters, whatever was chosen. If the chosen scenes that pass include one on each side, just those are in use. If they're all on one side, just those and the best stand-in are, or nothing if the other side has no usable scene. If none passes, the best pair is, if there is one. | promises.stet, plan.stet |
+| Whenever any scene is in use, so is every chosen scene that passes the filters. | promises.stet, plan.stet |
 | Adding or removing a scene never drops a chosen scene that a filter is shutting out. | plan.stet |
 | A suggestion names one or two scenes that pass the filters, and that are neither in use nor in an earlier suggestion. It gains some ground, and exactly as much as it says. Suggestions come to an end, but only when every hole that's left is hidden in all the usable scenes on one side. | promises.stet, suggestions.stet |
 | Each filter that would help by itself gets a tip. A tip changes no other filter, and makes exactly as much more ground fillable as it says. | advice.stet |
@@ -75,7 +77,7 @@ These are proved for every catalog, area, date and choice of filters. The files 
   - the scenes in use, their permissions and the download, with chosen scenes shut out for each reason
   - the pairs, the holes, the suggestions, the scenes in use and the download after each step of two long sessions (site/src/desk.tests)
 
-Page tests also sample the pictures' pixels, and try drawing, every button in the middle of a drawing, interrupted drags, two fingers, the keys on a zoomed map, undo and links. After every event in any of them, `tested claim`s check that the scenes in use pass the filters (desk.stet), and that the address opens what the page shows or is about to be written (sharing.stet).
+Page tests also sample the pictures' pixels, and try drawing, every button in the middle of a drawing, interrupted drags, two fingers, the keys on a zoomed map, undo and links. After every event in any of them, `tested claim`s check that the scenes in use, if there are any, pass the filters and include every chosen scene that does (desk.stet), and that the address opens what the page shows or is about to be written (sharing.stet).
 
 ## The code
 

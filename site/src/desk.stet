@@ -56,8 +56,8 @@ pub live listed = @scenes.map(it => {
 
 pub live pairs = ranking.rank(@views)
 
-// The ids of the scenes in use. On each side, the first is the one from the chosen pair.
-pub live in_use = plan.resolve(@views, @picks, @pairs.first())
+// The ids of the scenes in use. On each side, the first is from the chosen pair, or stands in.
+pub live in_use = plan.resolve(@views, @picks, @pairs.first(), @event)
 pub live used_before = @in_use.filter(id => plan.lists(@views.before, id))
 pub live used_after = @in_use.filter(id => plan.lists(@views.after, id))
 pub live grounds = coverage.cover(@views, @in_use)

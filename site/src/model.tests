@@ -155,7 +155,21 @@ pub fn Model.pairs(self) -> List<List<Int>> {
 pub fn Model.in_use(self) -> List<Int> {
   earlier = @asked.picks.filter(id => @before.has(id))
   later = @asked.picks.filter(id => @after.has(id))
-  if earlier.size > 0 and later.size > 0 { earlier + later } else { @pairs().first() else [] }
+  if @before.is_empty() or @after.is_empty() { return [] }
+  match (earlier.size, later.size) {
+    (0, 0) => @pairs().first() else []
+    (0, _) => [@stand_in(@before, later)] + later
+    (_, 0) => earlier + [@stand_in(@after, earlier)]
+    else => earlier + later
+  }
+}
+
+// Sorts are stable, so the last of these matters most.
+fn Model.stand_in(self, candidates: [Int], chosen: [Int]) -> Int {
+  candidates
+    .sorted_by(id => @days(id).abs())
+    .sorted_by(id => @scenes[id].listing.pixel_cm)
+    .sorted_by(id => -@comparable(chosen + [id]))[0]
 }
 
 pub fn Model.percent(self, cells: Int) -> Text {

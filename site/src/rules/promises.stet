@@ -3,7 +3,7 @@
 import time { Date, days_between }
 import ./area { Area }
 import ./coverage { is_comparable, is_seen }
-import ./plan { resolve }
+import ./plan { is_usable, resolve }
 import ./ranking { rank }
 import ./scene { Filters, Listing, Scene, Side }
 import ./suggestions { suggest }
@@ -98,8 +98,31 @@ pub proof fn scenes_in_use_pass_the_filters(
   require are_numbered(scenes)
 
   spec found = Survey(scenes, area, event, filters)
-  claim every id in resolve(found, picks, rank(found).first()) {
+  claim every id in resolve(found, picks, rank(found).first(), event) {
     0 <= id < scenes.size and passes(scenes[id].listing, event, filters)
+  }
+
+  prove every id: Int {
+    if is_usable(found, id) {
+      0 <= id < scenes.size and passes(scenes[id].listing, event, filters)
+    }
+  }
+}
+
+// Whenever any scene is in use, so is every chosen scene that passes the filters.
+pub proof fn chosen_scenes_stay_in_use(
+  scenes: [Scene],
+  area: Area,
+  event: Date,
+  filters: Filters,
+  picks: [Int],
+) {
+  spec found = Survey(scenes, area, event, filters)
+  spec in_use = resolve(found, picks, rank(found).first(), event)
+  claim in_use.is_empty() or every scene in scenes {
+    if picks.has(scene.listing.id) and passes(scene.listing, event, filters) {
+      in_use.has(scene.listing.id)
+    }
   }
 }
 

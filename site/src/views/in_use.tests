@@ -43,7 +43,7 @@ test "no chosen scene is listed or downloaded while it's shut out, for any of th
   expect_in_use(tab, Model(asked), ids_of(known, ["Heron 172", "Plover 182", "Heron 176"]))
 }
 
-test "the download follows the best pair when it takes over, and there's none without a pair" {
+test "the download follows a scene that stands in, and there's none without a pair" {
   set_time_limit(2m)
   tab = open_tab("/")
   var asked = model.opening()
@@ -73,4 +73,64 @@ test "a filter that empties one side costs no scene that was chosen on the other
     == ["Heron 168", "Heron 172", "Heron 174", "Heron 176", "Plover 157", "Plover 159"]
   expect headline(tab) == "99%, 35.68 km² of 35.84 km²"
   expect suggested == ["Heron 168"] and meanwhile == "99%, 35.56 km² of 35.84 km²"
+}
+
+test "a stand-in gives way when a chosen scene on its side passes again" {
+  set_time_limit(2m)
+  tab = open_tab("/")
+  tab.click("Add 2")
+  tab.type("Days before", "30")
+  expect names_in_use(tab) == ["Heron 172", "Heron 174", "Heron 176"]
+  expect headline(tab) == "75%, 27.04 km² of 35.84 km²"
+  tab.type("Days before", "60")
+  expect names_in_use(tab) == ["Plover 157", "Plover 159", "Heron 174", "Heron 176"]
+  expect headline(tab) == "99%, 35.68 km² of 35.84 km²"
+}
+
+test "removing a scene makes the stand-in a chosen one" {
+  set_time_limit(2m)
+  tab = open_tab("/")
+  tab.click("Add 2")
+  tab.type("Days before", "30")
+  tab.click("Remove Heron 174")
+  tab.type("Days before", "60")
+  expect names_in_use(tab) == ["Heron 172", "Plover 157", "Plover 159", "Heron 176"]
+}
+
+fn open_with_pair(before: Str, after: Str) -> BrowserTab {
+  known = Model(model.opening())
+  place = known.pairs().find(ids_of(known, [before, after])) else panic("there's no such pair")
+  tab = open_tab("/")
+  while tab.count(css(".pair")) <= place { tab.click(css(".pairs footer button:first-child")) }
+  tab.click(css(".pairs li:nth-child({place + 1}) button"))
+  tab
+}
+
+test "the stand-in suits the chosen scene, and needn't be from the best pair" {
+  set_time_limit(2m)
+  tab = open_with_pair("Plover 157", "Heron 175")
+  tab.type("Days before", "30")
+  expect names_in_use(tab) == ["Heron 168", "Heron 175"]
+  expect headline(tab) == "37%, 13.56 km² of 35.84 km²"
+  expect tab.texts(css(".pairs li:first-child .scene-line b")) == ["Heron 172", "Heron 174"]
+}
+
+test "choices outlast the best pair taking over, and a side with no usable scene" {
+  set_time_limit(2m)
+  tab = open_with_pair("Plover 157", "Heron 176")
+  var asked = model.opening()
+  tab.type("Days before", "30")
+  tab.type("Days after", "5")
+  asked.filters.max_days_before = 30
+  asked.filters.max_days_after = 5
+  known = Model(asked)
+  expect_in_use(tab, known, ids_of(known, ["Heron 172", "Heron 174"]))
+  expect headline(tab) == "74%, 26.60 km² of 35.84 km²"
+  expect tab.texts(css(".leftovers li > *")) == ["Look 180 days after", "+1.84 km²"]
+  tab.type("Days before", "60")
+  tab.type("Days after", "1")
+  expect names_in_use(tab).is_empty()
+  tab.type("Days after", "30")
+  expect names_in_use(tab) == ["Plover 157", "Heron 176"]
+  expect headline(tab) == "72%, 26.08 km² of 35.84 km²"
 }
