@@ -1,8 +1,8 @@
-import test_tabs { css, open_tab }
+import test_tabs { BrowserTab, css, open_tab }
 import ../link
 import ../mission { Mission }
 import ../model { Model }
-import ../pages { cells_drawn, expect_coverage, ids_named }
+import ../pages { cells_drawn, expect_coverage, headline, ids_named }
 import ../rules/scene { Filters }
 
 with test_tabs
@@ -119,4 +119,25 @@ test "each tip says which filter it loosens and what that gains, and changes no 
     expect tab.is_checked("Tracing allowed") == looser.must_allow_tracing
     tab.click("Undo")
   }
+}
+
+// Each tip's words, followed by its gain.
+fn tips(tab: BrowserTab) -> List<Text> { tab.texts(css(".leftovers li > *")) }
+
+fn filters_shown(tab: BrowserTab) -> Text {
+  limits = ["Sharpness", "Days before", "Days after"].map(label => tab.value(label)).join(" ")
+  if tab.is_checked("Tracing allowed") { "{limits} tracing" } else { limits }
+}
+
+test "with one day on each side, one tip loosens both limits, and is one step to undo" {
+  set_time_limit(2m)
+  tab = open_tab("/")
+  tab.type("Days before", "1")
+  tab.type("Days after", "1")
+  expect tips(tab) == ["Look 180 days before and look 180 days after", "+35.84 km²"]
+  tab.click("Look 180 days before and look 180 days after")
+  expect filters_shown(tab) == "300 180 180 tracing"
+  expect headline(tab) == "100%, 35.84 km² of 35.84 km²"
+  tab.click("Undo")
+  expect filters_shown(tab) == "300 1 1 tracing"
 }
