@@ -38,6 +38,20 @@ pub fn advise(scenes: [Scene], area: Area, event: Date, filters: Filters) -> Lis
   tips
 }
 
+// Nobody is left at a dead end: there's a tip if any setting of the filters could fill more ground.
+pub proof fn a_way_out_gets_a_tip(
+  scenes: [Scene],
+  area: Area,
+  event: Date,
+  filters: Filters,
+  other: Filters,
+) {
+  require other.max_pixel_cm <= 1000
+  require fillable(Survey(scenes, area, event, other))
+    > fillable(Survey(scenes, area, event, filters))
+  claim not advise(scenes, area, event, filters).is_empty()
+}
+
 pub fn most_comparable(survey: Survey) -> Int {
   claim result == fillable(survey)
 
