@@ -12,16 +12,15 @@ It's a web page with no server, written in Stet. Stet's pages are experimental, 
 ## Questions for the owner
 
 1. **Should a cloud just outside the outline count?** The brief says that clouds outside have no effect. That holds for the area's cells, but a cell on the edge reaches up to 140 m beyond the drawn line, and a cloud on that sliver hides it. Of 120 village areas that were tried, this changed the best pair in 2, and no pair's score by more than 0.24 km². To be exact, the page would have to leave out every cell that the line cuts, or count a cell that's partly clouded.
-2. **Should a tip loosen two filters at once?** Each loosens one, so there's none if it would take two, as with limits of one day on each side. With limits of 7 days before and 3 after, 10 of those 120 areas had holes and no tip.
-3. **Should suggestions drop a scene that later ones make unnecessary?** They don't, and taking them all left a spare scene in 2 of those 120 areas.
-4. **Should an unfinished outline outlast a reload?** It doesn't, since the address only holds finished ones.
+2. **Should suggestions drop a scene that later ones make unnecessary?** They don't, and taking them all left a spare scene in 2 of those 120 areas.
+3. **Should an unfinished outline outlast a reload?** It doesn't, since the address only holds finished ones.
 
 ## Using it
 
 1. **Outline an area.** Draw one, drag the corners of the one that's there, or choose a place. With a keyboard, Tab to a corner: the arrows move it, Enter adds another, and Delete removes it.
 2. **Enter the date of the disaster,** and filter the scenes by sharpness, age and permission to trace.
 3. **Choose a pair.** Slide the divider across the map to compare before with after. Holes are hatched in the color of the side that hides them.
-4. **Fill the holes** with the suggested scenes. If some can't be filled, the page names each filter that would help by itself.
+4. **Fill the holes** with the suggested scenes. If some can't be filled, the page names each filter that would help by itself, or else several that would together.
 
 Click a scene in the timeline or the table to see it by itself. Changes can be undone, the address keeps your work as a link, and the scenes in use can be downloaded as CSV.
 
@@ -33,6 +32,7 @@ Click a scene in the timeline or the table to see it by itself. Changes can be u
 - Pairs that show the same amount of ground are ordered by sharpness, and then by how close in time their scenes are.
 - Single scenes that show the same amount stay in the catalog's order, which is that of the numbers in their names. "Listed as clear" is about the whole scene, so it only orders the table if you sort by that column.
 - Each suggestion is the one that gains the most ground for each scene that it adds. That needn't be the shortest way to fill every hole.
+- If no filter would help by itself, but several together would, there's one tip, which loosens each of them as far as it goes and is one step to undo. It has the fewest filters. Among such sets it prefers, in turn, to leave tracing alone, to make the most ground fillable, to leave sharpness alone, and to leave the days after alone.
 - Scenes that you've chosen stay chosen as you move a corner or a filter, and stop counting while a filter shuts them out. Adding or removing a scene keeps any that are shut out at the time. Choosing a pair, or a new outline, starts afresh.
 - If chosen scenes pass the filters on just one side, they stay in use, and one scene **stands in** on the other. It's the usable scene that makes the most ground comparable with them, even if that's none. A tie goes to the sharper, then the one nearer the disaster, then the catalog's order. If that side has no usable scene, nothing is in use, and your choices are kept. If no chosen scene passes on either side, the best pair takes over.
 - A stand-in gives way when a chosen scene on its side passes again. Adding or removing a scene makes the stand-in, or the best pair, chosen.
@@ -57,7 +57,7 @@ These are proved for every catalog, area, date and choice of filters. The files 
 | Whenever any scene is in use, so is every chosen scene that passes the filters. | promises.stet, plan.stet |
 | Adding or removing a scene never drops a chosen scene that a filter is shutting out. | plan.stet |
 | A suggestion names one or two scenes that pass the filters, and that are neither in use nor in an earlier suggestion. It gains some ground, and exactly as much as it says. Suggestions come to an end, but only when every hole that's left is hidden in all the usable scenes on one side. | promises.stet, suggestions.stet |
-| Each filter that would help by itself gets a tip. A tip changes no other filter, and makes exactly as much more ground fillable as it says. | advice.stet |
+| There's a tip whenever any setting of the filters, up to 10 m and 180 days, could fill more ground. Each filter that would help by itself gets one. A tip for several filters is the only tip, and no set that would help is preferred to it. A tip changes no filters but its own, and makes exactly as much more ground fillable as it says. | advice.stet |
 | Moving the scenes round the disaster changes only their dates, each by a multiple of 365 days, to within 182 days of it. None is lost, and each keeps the id that the page finds it by. | world/archive.stet |
 | A share of 1% or more is written rounded down, and as "100%" only if it's all of the area. | views/words.stet |
 
@@ -70,6 +70,7 @@ These are proved for every catalog, area, date and choice of filters. The files 
 - which cells an outline encloses, and how a scene's outline and clouds become its mask
 - that no pair, and no scene in use, is listed twice
 - that each suggestion gains the most for each scene that it adds, and names no scene that it doesn't need
+- that a tip's words name just its own filters
 - which listing is called misleading
 - all that the page shows and does. Page tests compare it with a plain model (site/src/model.tests), which works out the scenes' dates for itself. They read back:
   - the figures and hatched cells, and the pairs on leap days and at both ends of the range of dates

@@ -102,10 +102,12 @@ view Tip(tip: Advice) {
 }
 
 fn wording(loosening: Loosening) -> Text {
-  match loosening {
-    :any_sharpness => "Allow coarser scenes"
-    :older => "Look {scene.max_days} days before"
-    :later => "Look {scene.max_days} days after"
-    :without_tracing => "Allow scenes that can't be traced"
-  }
+  var changes = List<Text>()
+  if loosening.any_sharpness { changes.push("allow coarser scenes") }
+  if loosening.older { changes.push("look {scene.max_days} days before") }
+  if loosening.later { changes.push("look {scene.max_days} days after") }
+  if loosening.without_tracing { changes.push("allow scenes that can't be traced") }
+  last = changes.pop() else panic("a tip loosens some filter")
+  sentence = if changes.is_empty() { last } else { "{changes.join(", ")} and {last}" }
+  sentence[..1].upper_ascii() + sentence[1..]
 }

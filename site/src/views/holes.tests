@@ -141,3 +141,44 @@ test "with one day on each side, one tip loosens both limits, and is one step to
   tab.click("Undo")
   expect filters_shown(tab) == "300 1 1 tracing"
 }
+
+test "a tip leaves tracing alone if it can, and names three filters only if no two would help" {
+  set_time_limit(2m)
+  tab = open_tab("/")
+  tab.type("Sharpness", "30 cm or sharper")
+  tab.type("Days before", "1")
+  tab.type("Days after", "1")
+  tab.type("Date of the disaster", "2026-02-24")
+  expect tips(tab) == ["Look 180 days before and look 180 days after", "+0.36 km²"]
+  tab.type("Date of the disaster", "2026-01-01")
+  three = "Allow coarser scenes, look 180 days before and look 180 days after"
+  expect tips(tab) == [three, "+35.84 km²"]
+  tab.click(three)
+  expect filters_shown(tab) == "1000 180 180 tracing"
+  tab.click("Undo")
+  expect filters_shown(tab) == "30 1 1 tracing"
+    and tab.value("Date of the disaster") == "2026-01-01"
+}
+
+test "of two sets of filters that gain the same, the tip leaves sharpness alone" {
+  set_time_limit(2m)
+  tab = open_tab("/")
+  tab.type("Date of the disaster", "2026-03-30")
+  tab.type("Days before", "7")
+  tab.type("Days after", "3")
+  expect tips(tab) == ["Look 180 days before and look 180 days after", "+35.84 km²"]
+}
+
+test "a tip's words name just the filters that it loosens" {
+  set = Loosening {
+    any_sharpness: each(false, true),
+    older: each(false, true),
+    later: each(false, true),
+    without_tracing: each(false, true),
+  }
+
+  if set == Loosening {} { return }
+  said = wording(set).lower_ascii()
+  expect ["coarser", "before", "after", "traced"].map(word => said.contains(word))
+    == [set.any_sharpness, set.older, set.later, set.without_tracing]
+}
