@@ -34,6 +34,17 @@ pub fn is_inside(strokes: [Stroke], x: F64, y: F64) -> Bool {
   is_between(crossings(strokes, y), crossings(mirrored(strokes), x), x, y)
 }
 
+// The cells of the map in which the point this far from the north-west corner is inside.
+pub fn cells_inside(strokes: [Stroke], east: F64, south: F64) -> List<Int> {
+  turned = mirrored(strokes)
+  rows = List.filled_by(80, row => crossings(strokes, F64(row * 10) + south))
+  columns = List.filled_by(120, column => crossings(turned, F64(column * 10) + east))
+  List.filled_by(9600, cell => Int(cell)).filter(cell => {
+    (column, row) = (cell % 120, cell / 120)
+    is_between(rows[row], columns[column], F64(column * 10) + east, F64(row * 10) + south)
+  })
+}
+
 fn is_between(xs: [F64], ys: [F64], x: F64, y: F64) -> Bool {
   west = xs.count(it => it < x) % 2
   if xs.size % 2 != 0 or ys.size % 2 != 0 or ys.count(it => it < y) % 2 != west {

@@ -1,6 +1,12 @@
-import test_tabs { css, open_tab }
+import random
+import test_tabs { BrowserTab, css, open_tab }
+import ../link
+import ../mission { Mission }
+import ../model
 import ../pages { cells_drawn, headline }
-import ../strokes { is_inside, strokes_drawn }
+import ../rules/area { Area }
+import ../rules/grid { Across, Down, Point }
+import ../strokes { cells_inside, is_inside, strokes_drawn }
 
 with test_tabs
 
@@ -19,4 +25,72 @@ test "the cell that Heron 169 loses to a cloud on the edge is wholly inside the 
 
   tab.click("Heron 169")
   expect cells_drawn(tab, ".holes path").has(25 * 120 + 85)
+}
+
+// The ground inside the solid line, the ground that isn't dimmed and the ground that's counted are
+// all the same, out to each corner of each cell.
+fn expect_outlined(tab: BrowserTab, corners: [Point]) {
+  cells = Area(corners).cells.map(cell => Int(cell))
+  expect headline(tab).ends_with(" of {model.square_km(cells.size)}")
+  (line, dimming) = (strokes_drawn(tab, "path.outline"), strokes_drawn(tab, "path.outside"))
+  for (east, south) in [(0.11, 0.13), (9.89, 0.13), (0.11, 9.87), (9.89, 9.87)] {
+    expect cells_inside(line, east, south) == cells
+    expect (cells_inside(dimming, east, south) + cells).sorted()
+      == List.filled_by(9600, it => Int(it))
+  }
+}
+
+fn outline(corners: [(Across, Down)]) -> List<Point> { corners.map(((x, y)) => Point { x, y }) }
+
+fn open_outline(tab: BrowserTab, corners: [Point]) {
+  tab.visit("/#{link.write(Mission { ..model.opening(), corners: copy corners })}")
+}
+
+test "whatever the outline, the ground inside the solid line is just the ground that's counted" {
+  set_time_limit(5m)
+  var outlines: List<List<Point>> = [
+    model.opening().corners,
+    mission.whole_map,
+    // These are a frame round a gap, a sliver of cells that meet at their corners, and one cell.
+    outline([
+      (0, 0), (90, 0), (90, 90), (0, 90), (0, 0), (32, 28), (61, 33), (58, 62), (29, 57), (32, 28),
+    ]),
+    outline([(102, 100), (202, 200), (198, 200), (98, 100)]),
+    outline([(1192, 793), (1199, 793), (1195, 799)]),
+  ]
+
+  // Most of these cross themselves.
+  var rng = random.new(1)
+  for size in 3..=14 {
+    outlines.push(List.filled_by(size, _ => Point { x: rng.below(1201), y: rng.below(801) }))
+  }
+
+  tab = open_tab("/")
+  for corners in outlines {
+    open_outline(tab, corners)
+    expect_outlined(tab, corners)
+  }
+}
+
+fn first_corner(tab: BrowserTab) -> Point {
+  [x, y] = ["cx", "cy"].filter_map(name => tab.attribute("Corner 1", name)?.to_int())
+    else panic("the corner has no position")
+  Point { x, y }
+}
+
+test "the solid line and the dimming keep up with a drag, and go back if it's given up" {
+  set_time_limit(2m)
+  tab = open_tab("/")
+  var corners = model.opening().corners
+  tab.hover("Corner 1")
+  tab.pointer_down()
+  for (x, y) in [(350.0, 450.0), (1100.0, 300.0)] {
+    tab.point_at(css("svg.handles"), x, y)
+    expect first_corner(tab) != corners[0]
+    corners[0] = first_corner(tab)
+    expect_outlined(tab, corners)
+  }
+
+  tab.press("escape")
+  expect_outlined(tab, model.opening().corners)
 }
