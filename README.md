@@ -9,15 +9,9 @@ It's a web page with no server, written in Stet. Stet's pages are experimental, 
     stet prove
     stet release        # writes the site to site/dist
 
-## Questions for the owner
-
-1. **Should a cloud just outside the outline count?** The brief says that clouds outside have no effect. That holds for the area's cells, but a cell on the edge reaches up to 140 m beyond the drawn line, and a cloud on that sliver hides it. Of 120 village areas that were tried, this changed the best pair in 2, and no pair's score by more than 0.24 km². To be exact, the page would have to leave out every cell that the line cuts, or count a cell that's partly clouded.
-2. **Should suggestions drop a scene that later ones make unnecessary?** They don't, and taking them all left a spare scene in 2 of those 120 areas.
-3. **Should an unfinished outline outlast a reload?** It doesn't, since the address only holds finished ones.
-
 ## Using it
 
-1. **Outline an area.** Draw one, drag the corners of the one that's there, or choose a place. With a keyboard, Tab to a corner: the arrows move it, Enter adds another, and Delete removes it.
+1. **Outline an area.** Draw one, drag the corners of the one that's there, or choose a place. With a keyboard, Tab to a corner: the arrows move it, Enter adds another, and Delete removes it. The **solid yellow line** goes round the outlined area, which is just the ground that's counted, and the rest is dimmed. Clouds outside the outlined area make no difference. The **thin dashed line** between your corners is a guide, which chooses the cells.
 2. **Enter the date of the disaster,** and filter the scenes by sharpness, age and permission to trace.
 3. **Choose a pair.** Slide the divider across the map to compare before with after. Holes are hatched in the color of the side that hides them.
 4. **Fill the holes** with the suggested scenes. If some can't be filled, the page names each filter that would help by itself, or else several that would together.
@@ -27,7 +21,8 @@ Click a scene in the timeline or the table to see it by itself. Changes can be u
 ## Where the brief was silent
 
 - **A scene from the day of the disaster is on neither side,** since it could show the ground in either state.
-- Cells are 200 m across. One is in the area if its center is inside the outline. It's clear in a scene only if all of it is inside the scene and out of the cloud. A cloud's shadow doesn't hide it.
+- Cells are 200 m across. One is in the area if its center is inside the dashed guide. It's clear in a scene only if all of it is inside the scene and out of the cloud. A cloud's shadow doesn't hide it.
+- The solid line and the dimming follow the outer edges of those cells, round every piece and every gap, and keep up with a drag. An outline that holds no cell shows only its guide and handles, on a map that's all dimmed.
 - Age is counted from the disaster, with a limit of up to 180 days on each side.
 - Pairs that show the same amount of ground are ordered by sharpness, and then by how close in time their scenes are.
 - Single scenes that show the same amount stay in the catalog's order, which is that of the numbers in their names. "Listed as clear" is about the whole scene, so it only orders the table if you sort by that column.
@@ -41,6 +36,11 @@ Click a scene in the timeline or the table to see it by itself. Changes can be u
 - Percentages round down, so 100% means that there are no holes.
 - The date can be from 2000 to 2099. The flood comes on that day, and the scenes repeat every 365 days, so there are always some on both sides.
 
+## Limits
+
+- A later suggestion may leave an earlier scene spare. It stays in use until you remove it.
+- A reload forgets an unfinished outline, since the address only holds finished ones.
+
 ## The rules, and what's proved
 
 These are proved for every catalog, area, date and choice of filters. The files are in site/src/rules, unless a folder is given.
@@ -50,7 +50,8 @@ These are proved for every catalog, area, date and choice of filters. The files 
 | A cell is comparable if, and only if, it's clear in a chosen scene from before the event and in one from after, both of which pass the filters. | promises.stet, coverage.stet |
 | A scene passes the filters just when it meets the limits on sharpness, age and tracing, and a reason that's given for leaving one out is true of it. While tracing is required, each cell that counts can be traced on both sides. | scene.stet, promises.stet |
 | No cell counts twice. The area lists each cell once, the total is a count of those cells, and a scene that only overlaps what its side already shows adds nothing. Adding a scene never lowers the total. | area.stet, coverage.stet |
-| Clouds outside the area's cells have no effect on the ranking of pairs or of single scenes, even in a tie. Two catalogs that differ only out there give the same lists, and the same input to the suggestions. | ranking.stet, singles.stet, survey.stet |
+| The solid line has a cell's side if, and only if, the ground is counted on one side of it and not on the other. | border.stet |
+| Clouds outside the outlined area have no effect on the ranking of pairs or of single scenes, even in a tie. Two catalogs that differ only out there give the same lists, and the same input to the suggestions. | ranking.stet, singles.stet, survey.stet |
 | Each pair's score is the number of the area's cells that are clear in both of its scenes. Every pair that has any is listed, in order of score, then sharpness, then closeness in time. | ranking.stet |
 | Each single scene is ranked once, by the number of the area's cells that are clear in it, with ties in the catalog's order. | singles.stet |
 | Every scene in use passes the filters, whatever was chosen. If the chosen scenes that pass include one on each side, just those are in use. If they're all on one side, just those and the best stand-in are, or nothing if the other side has no usable scene. If none passes, the best pair is, if there is one. | promises.stet, plan.stet |
@@ -74,6 +75,7 @@ These are proved for every catalog, area, date and choice of filters. The files 
 - which listing is called misleading
 - all that the page shows and does. Page tests compare it with a plain model (site/src/model.tests), which works out the scenes' dates for itself. They read back:
   - the figures and hatched cells, and the pairs on leap days and at both ends of the range of dates
+  - the ground inside the solid line as it's drawn, and outside the dimming, for outlines with pieces, with gaps and drawn at random, and during a drag
   - every row of the table, for an area with many ties
   - the scenes in use, their permissions and the download, with chosen scenes shut out for each reason
   - the pairs, the holes, the suggestions, the scenes in use and the download after each step of two long sessions (site/src/desk.tests)

@@ -1,5 +1,6 @@
 // SVG paths for outlines and for sets of cells.
 import ./rules/area { Area }
+import ./rules/border
 import ./rules/grid { Cell, Point }
 
 pub fn line_through(points: [Point]) -> Text {
@@ -19,6 +20,17 @@ pub fn blocks(cells: [Cell]) -> Text {
     length = (i + 1 - start) * grid.cell_size
     path.add("M{corner.x} {corner.y}h{length}v{grid.cell_size}h-{length}z")
     start = i + 1
+  }
+
+  path
+}
+
+// Each edge is a stroke of its own, so this path can't be filled.
+pub fn line_round(area: Area) -> Text {
+  var path = ""
+  for edge in border.edges(area) {
+    (x, y) = (edge.column * grid.cell_size, edge.row * grid.cell_size)
+    path.add("M{x} {y}{if edge.runs_south { "v" } else { "h" }}{grid.cell_size}")
   }
 
   path

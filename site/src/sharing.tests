@@ -50,7 +50,7 @@ test "a damaged link is reported, and the example opens" {
 test "a drag that was given up doesn't come back with a reload" {
   set_time_limit(2m)
   tab = open_tab("/#{link.write(mission.example(11))}")
-  outline = tab.attribute(css("path.outline"), "d")
+  outline = tab.attribute(css("path.guide"), "d")
   tab.hover("Corner 1")
   tab.pointer_down()
   tab.point_at(css("svg.handles"), 100.0, 100.0)
@@ -59,7 +59,7 @@ test "a drag that was given up doesn't come back with a reload" {
   tab.pointer_up()
   wait(1s)
   tab.reload()
-  expect tab.attribute(css("path.outline"), "d") == outline
+  expect tab.attribute(css("path.guide"), "d") == outline
 }
 
 test "a date that was given up doesn't come back with a reload" {

@@ -27,8 +27,9 @@ pub view Help(on.close) {
       </li>
       <li>"A cell counts once, however many scenes show it."</li>
       <li>
-        "Clouds outside your area's cells make no difference to the ranking. A cell on the edge can reach a little beyond your outline."
+        "The solid yellow line goes round the outlined area, which is just the ground that counts. The thin dashed line between your corners is a guide: the area has each cell whose center is inside it."
       </li>
+      <li>"Clouds outside the outlined area make no difference to the ranking."</li>
       <li>
         "A scene from the day of the disaster isn't used, since it could be from either side."
       </li>

@@ -16,7 +16,7 @@ fn click_map(tab: BrowserTab, points: [(F64, F64)]) {
 }
 
 fn corners_shown(tab: BrowserTab) -> List<Point> {
-  path = tab.attribute(css("path.outline"), "d") else panic("the outline has no shape")
+  path = tab.attribute(css("path.guide"), "d") else panic("the outline has no shape")
   path.replace("M", "").replace("Z", "").split('L').list().map(pair => {
     [x, y] = pair.words().list().filter_map(word => word.to_int()) else panic("that's no point")
     Point { x, y }

@@ -1,6 +1,7 @@
 .overlay { position: absolute; inset: 0; width: 100%; height: 100%; user-select: none }
 .outside { fill: #05080c; fill-opacity: 0.13; fill-rule: evenodd }
-.outline { fill: none; stroke: var(--outline); stroke-width: calc(2.5 * var(--unit)); stroke-linejoin: round }
+.outline { fill: none; stroke: var(--outline); stroke-width: calc(2.5 * var(--unit)); stroke-linecap: square }
+.guide { fill: none; stroke: var(--outline); stroke-width: calc(1.25 * var(--unit)); stroke-dasharray: calc(6 * var(--unit)) calc(5 * var(--unit)) }
 .gains { fill: var(--clear); fill-opacity: 0.85 }
 .holes rect { fill: var(--tone) }
 

@@ -9,7 +9,7 @@ const kinds_of_hole: List<Ground> = [:lacks_before, :lacks_after, :lacks_both]
 
 pub view Overlay(scale: F64, marks_holes: Bool) {
   <svg class="overlay" viewBox="0 0 {grid.width} {grid.height}">
-    <path class="outside" d="M0 0H{grid.width}V{grid.height}H0Z{shapes.ring(desk.corners)}"/>
+    <path class="outside" d="M0 0H{grid.width}V{grid.height}H0Z{shapes.blocks(desk.region.cells)}"/>
     if desk.inspected is some(id) {
       if marks_holes {
         <Hatching ground={lack_in(id)} path={hidden_in(id)} scale={scale}/>
@@ -26,7 +26,8 @@ pub view Overlay(scale: F64, marks_holes: Bool) {
       }
       if holes.previewed_plan is some(plan) { <path class="gains" d={gains_of(plan)}/> }
     }
-    <path class="outline" d={shapes.ring(desk.corners)}/>
+    <path class="guide" d={shapes.ring(desk.corners)}/>
+    <path class="outline" d={shapes.line_round(desk.region)}/>
   </svg>
 }
 

@@ -6,7 +6,7 @@ import ../model
 import ../pages { cells_drawn, headline }
 import ../rules/area { Area }
 import ../rules/grid { Across, Down, Point }
-import ../strokes { cells_inside, is_inside, strokes_drawn }
+import ../strokes { Stroke, cells_inside, is_inside, strokes_drawn }
 
 with test_tabs
 
@@ -93,4 +93,31 @@ test "the solid line and the dimming keep up with a drag, and go back if it's gi
 
   tab.press("escape")
   expect_outlined(tab, model.opening().corners)
+}
+
+fn length(line: [Stroke]) -> Int {
+  line.sum(it => (it.to.0 - it.from.0).abs() + (it.to.1 - it.from.1).abs())
+}
+
+test "the solid line goes round each piece, with no stroke to spare, and the guide joins the corners" {
+  set_time_limit(2m)
+  tab = open_tab("/")
+  open_outline(tab, outline([(12, 4), (38, 4), (38, 16), (12, 16)]))
+  one = strokes_drawn(tab, "path.outline")
+  expect cells_inside(one, 5.0, 5.0) == [1, 2, 3, 121, 122, 123] and length(one) == 100
+  expect tab.attribute(css("path.guide"), "d") == "M12 4L38 4L38 16L12 16Z"
+  open_outline(tab, outline([(0, 0), (40, 20), (40, 0), (0, 20)]))
+  two = strokes_drawn(tab, "path.outline")
+  expect cells_inside(two, 5.0, 5.0) == [0, 3, 120, 123] and length(two) == 120
+}
+
+test "an outline that holds no cell shows only its guide" {
+  set_time_limit(2m)
+  tab = open_tab("/")
+  corners = outline([(106, 106), (300, 106), (300, 114)])
+  open_outline(tab, corners)
+  expect_outlined(tab, corners)
+  expect strokes_drawn(tab, "path.outline").is_empty()
+  expect tab.attribute(css("path.guide"), "d") == "M106 106L300 106L300 114Z"
+  expect tab.count(css(".handles circle")) == 6
 }

@@ -1,0 +1,66 @@
+// The line between the ground that's counted and the ground that isn't.
+import ./area { Area }
+import ./grid
+
+// One side of a cell, which runs south or east from the north-west corner of this column and row.
+pub data Edge { column: Int, row: Int, runs_south: Bool }
+
+// These go round every piece of the area and every gap in it, and along the edge of the map.
+pub fn edges(area: Area) -> List<Edge> {
+  claim every edge: Edge { result.has(edge) == divides(area, edge) }
+
+  var is_counted = List.filled(grid.cell_count, false)
+  for spot, cell in area.cells {
+    invariant every other in 0..grid.cell_count {
+      is_counted[other] == area.cells[..spot].has(other)
+    }
+
+    is_counted[cell] = true
+  }
+
+  prove every column: Int {
+    every row: Int {
+      is_marked(is_counted, column, row) == holds(area, column, row)
+    }
+  }
+
+  var found = List<Edge>()
+  for row in 0..=grid.rows {
+    invariant every edge: Edge { found.has(edge) == (divides(area, edge) and edge.row < row) }
+
+    for column in 0..=grid.columns {
+      invariant every edge: Edge {
+        found.has(edge) == (divides(area, edge) and (edge.row, edge.column) < (row, column))
+      }
+
+      here = is_marked(is_counted, column, row)
+      if here != is_marked(is_counted, column - 1, row) {
+        found.push(Edge { column, row, runs_south: true })
+      }
+
+      if here != is_marked(is_counted, column, row - 1) {
+        found.push(Edge { column, row, runs_south: false })
+      }
+    }
+  }
+
+  found
+}
+
+fn is_marked(marks: [Bool], column: Int, row: Int) -> Bool {
+  0 <= column < grid.columns and 0 <= row < grid.rows and marks[row * grid.columns + column]
+}
+
+// The area has the ground on one side of the edge, and not on the other.
+spec fn divides(area: Area, edge: Edge) -> Bool {
+  holds(area, edge.column, edge.row)
+    != if edge.runs_south {
+      holds(area, edge.column - 1, edge.row)
+    } else {
+      holds(area, edge.column, edge.row - 1)
+    }
+}
+
+spec fn holds(area: Area, column: Int, row: Int) -> Bool {
+  any cell in area.cells { cell % grid.columns == column and cell / grid.columns == row }
+}
