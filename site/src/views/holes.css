@@ -8,4 +8,6 @@
 .leftovers { font-size: 13px }
 .leftovers p { margin: 4px 0 2px; color: var(--muted-foreground) }
 .leftovers li { display: flex; justify-content: space-between; gap: 8px }
+.leftovers button { flex: 0 1 auto; height: auto; white-space: normal; text-align: start }
+.leftovers small { white-space: nowrap }
 .done { display: flex; align-items: center; gap: 8px; margin: 4px 0; color: var(--clear) }

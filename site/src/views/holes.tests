@@ -182,3 +182,18 @@ test "a tip's words name just the filters that it loosens" {
   expect ["coarser", "before", "after", "traced"].map(word => said.contains(word))
     == [set.any_sharpness, set.older, set.later, set.without_tracing]
 }
+
+test "a long tip and its gain fit their panel, even on a phone" {
+  set_time_limit(2m)
+  tab = open_tab("/")
+  tab.type("Sharpness", "30 cm or sharper")
+  tab.type("Days before", "1")
+  tab.type("Days after", "1")
+  tab.type("Date of the disaster", "2026-01-01")
+  for width in [1280, 360] {
+    tab.resize(width, 740)
+    (panel, gain) = (tab.bounding_box(css("#holes")), tab.bounding_box(css(".leftovers small")))
+    expect gain.x + gain.width < panel.x + panel.width
+    expect not tab.overflows_horizontally(css(".leftovers button"))
+  }
+}
