@@ -27,7 +27,7 @@ pub view Help(on.close) {
       </li>
       <li>"A cell counts once, however many scenes show it."</li>
       <li>
-        "The solid yellow line goes round the outlined area, which is just the ground that counts. The thin dashed line between your corners is a guide: the area has each cell whose center is inside it."
+        "The solid yellow line goes round the outlined area, along the edges of its cells. The thin dashed line between your corners is a guide: the area has each cell whose center is inside it."
       </li>
       <li>"Clouds outside the outlined area make no difference to the ranking."</li>
       <li>
