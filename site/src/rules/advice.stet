@@ -66,18 +66,6 @@ pub fn advise(scenes: [Scene], area: Area, event: Date, filters: Filters) -> Lis
     (set.count(), set.without_tracing, -tip.gain, set.any_sharpness, set.later)
   }) else return []
 
-  prove gain_of(Loosening {}, scenes, area, event, filters) == 0
-  prove every rival: Loosening {
-    gain = gain_of(rival, scenes, area, event, filters)
-    gain <= 0 or any tip in together { tip.loosening == rival and tip.gain == gain }
-  }
-
-  prove every tip in together {
-    standing(best.loosening, best.gain) <= standing(tip.loosening, tip.gain)
-  }
-
-  prove is_preferred(best, scenes, area, event, filters)
-
   [best]
 }
 

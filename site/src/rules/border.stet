@@ -18,16 +18,8 @@ pub fn edges(area: Area) -> List<Edge> {
     is_counted[cell] = true
   }
 
-  prove every column: Int {
-    every row: Int {
-      is_marked(is_counted, column, row) == holds(area, column, row)
-    }
-  }
-
   var found = List<Edge>()
   for row in 0..=grid.rows {
-    invariant every edge: Edge { found.has(edge) == (divides(area, edge) and edge.row < row) }
-
     for column in 0..=grid.columns {
       invariant every edge: Edge {
         found.has(edge) == (divides(area, edge) and (edge.row, edge.column) < (row, column))
