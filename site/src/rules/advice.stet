@@ -55,23 +55,26 @@ pub fn advise(scenes: [Scene], area: Area, event: Date, filters: Filters) -> Lis
 
   now = most_comparable(Survey(scenes, area, event, filters))
   if now == area.cells.size { return [] }
-  alone = helpful([1], scenes, area, event, filters, now)
+  alone = helpful(1, scenes, area, event, filters, now)
   if not alone.is_empty() { return alone }
 
-  // This spares a drag from trying every set when the holes can't be filled at all.
-  if helpful([4], scenes, area, event, filters, now).is_empty() { return [] }
-  together = helpful([2, 3, 4], scenes, area, event, filters, now)
-  best = together.min_by(tip => {
-    set = tip.loosening
-    (set.count(), set.without_tracing, -tip.gain, set.any_sharpness, set.later)
-  }) else return []
-
-  [best]
+  // If all four don't help then no fewer would, which spares a drag from trying every set.
+  all_four = best_of(helpful(4, scenes, area, event, filters, now)) else return []
+  if best_of(helpful(2, scenes, area, event, filters, now)) is some(two) { return [two] }
+  if best_of(helpful(3, scenes, area, event, filters, now)) is some(three) { return [three] }
+  [all_four]
 }
 
-// A tip for each set of filters, of one of these sizes, that makes more than `now` cells fillable.
+fn best_of(tips: [Advice]) -> Advice? {
+  tips.min_by(tip => {
+    set = tip.loosening
+    (set.without_tracing, -tip.gain, set.any_sharpness, set.later)
+  })
+}
+
+// A tip for each set of this many filters that makes more than `now` cells fillable.
 fn helpful(
-  sizes: [Int],
+  count: Int,
   scenes: [Scene],
   area: Area,
   event: Date,
@@ -80,12 +83,12 @@ fn helpful(
 ) -> List<Advice> {
   proved require now == fillable(Survey(scenes, area, event, filters))
   claim every tip in result {
-    sizes.has(tip.loosening.count()) and is_true(tip, scenes, area, event, filters)
+    tip.loosening.count() == count and is_true(tip, scenes, area, event, filters)
   }
 
   claim every set: Loosening {
     gain = gain_of(set, scenes, area, event, filters)
-    if sizes.has(set.count()) and gain > 0 {
+    if set.count() == count and gain > 0 {
       any tip in result { tip.loosening == set and tip.gain == gain }
     }
   }
@@ -96,12 +99,12 @@ fn helpful(
   for at, loosening in loosenings {
     invariant every set in loosenings[..at] {
       gain = gain_of(set, scenes, area, event, filters)
-      if sizes.has(set.count()) and gain > 0 {
+      if set.count() == count and gain > 0 {
         any tip in tips { tip.loosening == set and tip.gain == gain }
       }
     }
 
-    if not sizes.has(loosening.count()) { continue }
+    if loosening.count() != count { continue }
     looser = loosen(filters, loosening)
     gain = most_comparable(Survey(scenes, area, event, looser)) - now
     if gain > 0 { tips.push(Advice { loosening, filters: looser, gain }) }
