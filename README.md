@@ -50,7 +50,7 @@ These are proved for every catalog, area, date and choice of filters. The files 
 | A cell is comparable if, and only if, it's clear in a chosen scene from before the event and in one from after, both of which pass the filters. | promises.stet, coverage.stet |
 | A scene passes the filters just when it meets the limits on sharpness, age and tracing, and a reason that's given for leaving one out is true of it. While tracing is required, each cell that counts can be traced on both sides. | scene.stet, promises.stet |
 | No cell counts twice. The area lists each cell once, the total is a count of those cells, and a scene that only overlaps what its side already shows adds nothing. Adding a scene never lowers the total. | area.stet, coverage.stet |
-| The solid line has a cell's side if, and only if, the ground is counted on one side of it and not on the other. | border.stet |
+| A cell's edge is listed for the solid line if, and only if, the area has the ground on just one side of it. Drawing those edges, and the dimming, are only tested. | border.stet |
 | Clouds outside the outlined area have no effect on the ranking of pairs or of single scenes, even in a tie. Two catalogs that differ only out there give the same lists, and the same input to the suggestions. | ranking.stet, singles.stet, survey.stet |
 | Each pair's score is the number of the area's cells that are clear in both of its scenes. Every pair that has any is listed, in order of score, then sharpness, then closeness in time. | ranking.stet |
 | Each single scene is ranked once, by the number of the area's cells that are clear in it, with ties in the catalog's order. | singles.stet |
@@ -80,7 +80,7 @@ These are proved for every catalog, area, date and choice of filters. The files 
   - the scenes in use, their permissions and the download, with chosen scenes shut out for each reason
   - the pairs, the holes, the suggestions, the scenes in use and the download after each step of two long sessions (site/src/desk.tests)
 
-Page tests also sample the pictures' pixels, and try drawing, every button in the middle of a drawing, interrupted drags, two fingers, the keys on a zoomed map, undo and links. After every event in any of them, `tested claim`s check that the scenes in use, if there are any, pass the filters and include every chosen scene that does (desk.stet), and that the address opens what the page shows or is about to be written (sharing.stet).
+Page tests also sample the pictures' pixels, and try drawing, every button in the middle of a drawing, a long tip on a phone, interrupted drags, two fingers, the keys on a zoomed map, undo and links. After every event in any of them, `tested claim`s check that the scenes in use, if there are any, pass the filters and include every chosen scene that does (desk.stet), and that the address opens what the page shows or is about to be written (sharing.stet).
 
 ## The code
 
