@@ -15,8 +15,33 @@ It's a web page with no server, written in Stet. Stet's pages are experimental, 
 2. **Enter the date of the disaster,** and filter the scenes by sharpness, age and permission to trace.
 3. **Choose a pair.** Slide the divider across the map to compare before with after. Holes are hatched in the color of the side that hides them.
 4. **Fill the holes** with the suggested scenes. If some can't be filled, the page names each filter that would help by itself, or else several that would together.
+5. **Hand out the tasks.** Each is some ground in one square, with the two scenes to open for it. Point at one to light its ground, open it to see it on the map, or download them all, each with its link.
 
 Click a scene in the timeline or the table to see it by itself. Changes can be undone, the address keeps your work as a link, and the scenes in use can be downloaded as CSV.
+
+## Mapping tasks
+
+The map is cut into squares of 1, 2 or 4 km from its north-west corner. Columns are lettered from A in the west, and rows numbered from 1 in the north. The size starts at 2 km, as do older links. It can be undone, is kept in the address, and survives a new outline or landscape.
+
+A task is some of one square's comparable cells, with one before and one after scene from those in use.
+
+- In each square, the pair that shows the most cells not yet handed out takes all of those cells as a task. That repeats until no comparable cell is left. No task is empty.
+- Pairs whose scenes can both be traced go first, for as long as any shows a cell that's left. A task on any other pair is marked **Look only**.
+- A tie goes to the sharper pair, then the one that's closer in time, then by the catalog's order of the before scene, and then of the after scene.
+- A square's tasks are named in the order made: H3-1, H3-2. Squares are listed row by row, west to east.
+
+These must always hold:
+
+- Every comparable cell is in exactly one task, and no other cell is in any, so the tasks add up to the headline's ground.
+- All of a task's ground is in its square, and clear in both of its scenes.
+- Ground that two scenes in use would let you trace is never in a look-only task.
+
+On the page:
+
+- The "Mapping tasks" panel lists the tasks and adds them up, and each scene in use says how many need it. "Show tasks" draws the squares that have any, named where there's room.
+- Opening a task zooms to its square, shows only its two scenes, and picks out its ground. That changes no choice or figure, and is no step to undo. Back closes it and shows the whole map. It also closes on drawing, looking at a scene by itself, Undo, Redo, or any change that can be undone.
+- The address holds the open task. A link to a task that its choices don't give opens with those choices and no task open.
+- "Download the tasks" saves them all, in order, as tasks-DATE.csv, where DATE is the disaster's. Its columns are `task,before,before_taken,after,after_taken,hectares,can_trace,link`.
 
 ## Where the brief was silent
 
