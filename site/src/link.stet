@@ -17,8 +17,13 @@ pub fn read(fragment: Str) -> Mission? {
 }
 
 test "a link reads back as the mission that it was written from" {
-  shared = Mission { ..mission.example(7), picks: [3, 70] }
+  shared = Mission { ..mission.example(7), picks: [3, 70], square_size: :four_km }
   expect read(write(shared)) == shared
+}
+
+test "a link from before there were squares opens at 2 km" {
+  older = "eyJzZWVkIjozOCwiY29ybmVycyI6W3sieCI6NDkwLCJ5IjoyNzJ9LHsieCI6NjI1LCJ5IjoxNzd9LHsieCI6ODI1LCJ5IjoxOTd9LHsieCI6OTEwLCJ5IjozMzd9LHsieCI6NzkwLCJ5Ijo0NzJ9LHsieCI6NTU1LCJ5Ijo0NDd9XSwiZXZlbnQiOiIyMDI2LTA5LTE0IiwiZmlsdGVycyI6eyJtYXhfcGl4ZWxfY20iOjMwMCwibWF4X2RheXNfYmVmb3JlIjo2MCwibWF4X2RheXNfYWZ0ZXIiOjMwLCJtdXN0X2FsbG93X3RyYWNpbmciOnRydWV9LCJwaWNrcyI6WzU2LDczLDc1XX0"
+  expect read(older) == Mission { ..mission.example(38), picks: [56, 73, 75], square_size: :two_km }
 }
 
 test "a damaged or doctored link is refused" {
@@ -26,6 +31,7 @@ test "a damaged or doctored link is refused" {
   expect read("") is none and read(write(good)[..40]) is none
   expect read(write(Mission { ..good, corners: [] })) is none
   expect read(write(Mission { ..good, picks: [3, 3] })) is none
+  expect read(codec.base64_url(json.encode(good).replace("two_km", "three_km"))) is none
   for (from, to) in [("2026", "9999"), (":300", ":301"), (":60", ":0"), (`"seed":7`, `"seed":-7`)] {
     expect read(codec.base64_url(json.encode(good).replace(from, to))) is none
   }

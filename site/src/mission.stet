@@ -3,6 +3,7 @@ import json { Json }
 import time { Date }
 import ./rules/grid { Point }
 import ./rules/scene { Filters }
+import ./rules/squares { SquareSize }
 import ./world/landscape { Seed, Village }
 
 pub const fewest_corners = 3
@@ -17,6 +18,7 @@ pub data Mission {
   filters: Filters,
   // The ids of the scenes that were chosen by hand. With none, the best pair is used.
   picks: List<Int> = [],
+  square_size: SquareSize = :two_km,
 }
 
 pub Mission is Json
