@@ -11,6 +11,7 @@ import ./views/inspection { MisleadingListing }
 import ./views/map { MapPanel }
 import ./views/masthead { Masthead }
 import ./views/pairs { Pairs }
+import ./views/task_list { TaskList }
 import ./views/timeline { Timeline }
 
 view Page() {
@@ -29,7 +30,7 @@ view Page() {
         <div class="stack">
           <MapPanel key={desk.seed}/><Timeline/>
         </div>
-        <div class="stack"><Pairs/><Holes/><MisleadingListing/><InUse/></div>
+        <div class="stack"><Pairs/><Holes/><MisleadingListing/><InUse/><TaskList/></div>
       </div>
       <Catalog/>
     </main>

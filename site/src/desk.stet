@@ -7,10 +7,12 @@ import ./mission { EventDate, Mission }
 import ./rules/area { Area }
 import ./rules/coverage
 import ./rules/grid { Point }
+import ./rules/handout
 import ./rules/plan
 import ./rules/ranking
 import ./rules/scene { Filters }
 import ./rules/singles
+import ./rules/squares { SquareSize }
 import ./rules/suggestions
 import ./rules/survey { Survey }
 import ./world/archive { Archive }
@@ -38,6 +40,7 @@ pub live seed = @current.seed
 pub live corners = @current.corners
 pub live event = @current.event
 pub live filters = @current.filters
+pub live square_size = @current.square_size
 live picks = @current.picks
 
 pub live valley = Landscape(@seed)
@@ -63,6 +66,7 @@ pub live used_after = @in_use.filter(id => plan.lists(@views.after, id))
 pub live grounds = coverage.cover(@views, @in_use)
 pub live comparable = coverage.count_comparable(@views, @in_use)
 pub live steps = suggestions.suggest(@views, @in_use)
+pub live tasks = handout.hand_out(@views, @region, @in_use, @square_size)
 
 // The rules' proofs stop where their answers are put together here, so each page test checks that.
 tested claim every id in @in_use { @listed[id].is_usable() }
@@ -71,9 +75,16 @@ tested claim @in_use.is_empty() or every id, entry in @listed {
   if @picks.has(id) and entry.is_usable() { @in_use.has(id) }
 }
 
+tested claim @tasks.sum(it => it.spots.size) == @comparable
+
 pub fn set_event(day: EventDate) { @current.event = day }
 
 pub fn set_filters(chosen: Filters) { @current.filters = chosen }
+
+pub fn set_square_size(size: SquareSize) {
+  @current.square_size = size
+  settle()
+}
 
 pub fn pick(ids: [Int]) {
   @current.picks = copy ids
@@ -101,10 +112,10 @@ pub fn open(opened: Mission) {
   settle()
 }
 
-// The date and the filters stay as they are.
+// The date, the filters and the size of the squares stay as they are.
 pub fn move_to_new_landscape() {
   fresh = mission.example(Seed(1 + Random.below(landscape.last_seed)))
-  open(Mission { ..fresh, event: @event, filters: @filters })
+  open(Mission { ..fresh, event: @event, filters: @filters, square_size: @square_size })
 }
 
 // Ends a gesture, all of whose changes become one step to undo.

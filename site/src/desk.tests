@@ -3,7 +3,7 @@
 import random { Rng }
 import test_tabs { BrowserTab, css, open_tab }
 import ./model { Model }
-import ./pages { expect_coverage, expect_in_use, expect_pairs, ids_named }
+import ./pages { expect_coverage, expect_in_use, expect_pairs, expect_tasks, ids_named }
 
 with test_tabs
 
@@ -95,6 +95,7 @@ test "the page agrees with the model all through a session" {
     expect_pairs(tab, known)
     expect_in_use(tab, known, used)
     expect_suggestions(tab, known)
+    expect_tasks(tab, known)
     if not used.is_empty() { expect_coverage(tab, known, used) }
     if known.asked.picks.any(id => not used.has(id)) { has_shut_out_a_pick = true }
   }

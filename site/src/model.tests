@@ -172,6 +172,55 @@ fn Model.stand_in(self, candidates: [Int], chosen: [Int]) -> Int {
     .sorted_by(id => -@comparable(chosen + [id]))[0]
 }
 
+pub data ModelTask { square: Text, name: Text, before: Int, after: Int, cells: List<Int> }
+
+pub fn Model.can_trace(self, ids: [Int]) -> Bool { ids.all(id => @permission(id) != "No tracing") }
+
+pub fn Model.tasks(self) -> List<ModelTask> {
+  used = @in_use()
+  var pairs = List<List<Int>>()
+  for earlier in @before.filter(id => used.has(id)) {
+    for later in @after.filter(id => used.has(id)) { pairs.push([earlier, later]) }
+  }
+
+  // Sorts are stable, and the pairs began in the catalog's order.
+  pairs.sort_by(ids => @days(ids[1]) - @days(ids[0]))
+  pairs.sort_by(ids => max(@scenes[ids[0]].listing.pixel_cm, @scenes[ids[1]].listing.pixel_cm))
+  across = match @asked.square_size { :one_km => 5; :two_km => 10; :four_km => 20 }
+  comparable = @cells_seen(used, true, true)
+  var found = List<ModelTask>()
+  for row in 0..80 / across {
+    band = comparable.filter(cell => row * across <= cell / 120 < (row + 1) * across)
+    for column in 0..120 / across {
+      square = "{"ABCDEFGHIJKLMNOPQRSTUVWX"[column..column + 1]}{row + 1}"
+      inside = band.filter(cell => column * across <= cell % 120 < (column + 1) * across)
+      found += @tasks_in(square, inside, pairs)
+    }
+  }
+
+  found
+}
+
+fn Model.tasks_in(self, square: Str, cells: [Int], pairs: [List<Int>]) -> List<ModelTask> {
+  var found = List<ModelTask>(), left: List<Int> = copy cells
+  for group in [pairs.filter(ids => @can_trace(ids)), pairs.filter(ids => not @can_trace(ids))] {
+    loop {
+      ids = group.sorted_by(it => -@shown_in_both(it, left).size).first() else break
+      taken = @shown_in_both(ids, left)
+      if taken.is_empty() { break }
+      name = "{square}-{found.size + 1}"
+      found.push(ModelTask { square, name, before: ids[0], after: ids[1], cells: taken })
+      left.retain(cell => not taken.has(cell))
+    }
+  }
+
+  found
+}
+
+fn Model.shown_in_both(self, ids: [Int], cells: [Int]) -> List<Int> {
+  cells.filter(cell => ids.all(id => @scenes[id].clear.has(cell)))
+}
+
 pub fn Model.percent(self, cells: Int) -> Text {
   if 0 < cells * 100 < @cells.size { "<1%" } else { "{cells * 100 / @cells.size}%" }
 }

@@ -69,6 +69,48 @@ pub fn expect_in_use(tab: BrowserTab, known: Model, ids: [Int]) {
   })
 }
 
+// Every page of the list of tasks, in rows such as "H4-2 Look only, Plover 157, Heron 179, 0.36 km²".
+pub fn task_rows(tab: BrowserTab) -> List<Text> {
+  (previous, next) = (css("#tasks [aria-label='Previous page']"), css("#tasks [aria-label='Next page']"))
+  while tab.count(previous) > 0 and not tab.is_disabled(previous) { tab.click(previous) }
+  var cells = tab.texts(css("#tasks td"))
+  while tab.count(next) > 0 and not tab.is_disabled(next) {
+    tab.click(next)
+    cells += tab.texts(css("#tasks td"))
+  }
+
+  cells.chunks(4).map(row => row.join(", "))
+}
+
+pub fn task_totals(tab: BrowserTab) -> Text { tab.texts(css("#tasks .totals span")).join(" ") }
+
+// Reads back the list of tasks, its totals, and how many of them each scene in use is in.
+pub fn expect_tasks(tab: BrowserTab, known: Model) {
+  tasks = known.tasks()
+  expect task_rows(tab) == tasks.map(it => {
+    mark = if known.can_trace([it.before, it.after]) { "" } else { " Look only" }
+    "{it.name}{mark}, {known.name(it.before)}, {known.name(it.after)}, {model.square_km(it.cells.size)}"
+  })
+
+  expect tab.texts(css(".in-use .needed")) == known.in_use().map(id => {
+    count = tasks.count(it => [it.before, it.after].has(id))
+    if count == 0 { "In no task" } else if count == 1 { "In 1 task" } else { "In {count} tasks" }
+  })
+
+  expect tab.is_visible("There are no tasks, since no ground can be compared.") == tasks.is_empty()
+  if tasks.is_empty() { return }
+  squares = Set.of(tasks.map(it => it.square)).size
+  held = known.comparable(known.in_use())
+  look_only = tasks.filter(it => not known.can_trace([it.before, it.after])).sum(it => it.cells.size)
+  var totals = "{tasks.size.with_noun("task", "tasks")} in {squares.with_noun("square", "squares")}, with {model.square_km(held)} of ground."
+  if look_only > 0 { totals += " {model.square_km(look_only)} is look only." }
+  if held < known.cells.size {
+    totals += " {model.square_km(known.cells.size - held)} of your area is in no task."
+  }
+
+  expect task_totals(tab) == totals
+}
+
 pub fn ids_named(tab: BrowserTab, known: Model, selector: Str) -> List<Int> {
   tab.texts(css("{selector} .scene-line b")).map(name => known.id_of(name))
 }

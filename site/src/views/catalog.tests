@@ -9,15 +9,15 @@ import ../rules/grid { Point }
 with test_tabs
 
 fn column(tab: BrowserTab, number: Int) -> List<Text> {
-  tab.texts(css("tbody td:nth-child({number})"))
+  tab.texts(css(".catalog tbody td:nth-child({number})"))
 }
 
 // Reads every row of every page.
 fn all_rows(tab: BrowserTab) -> List<Text> {
-  var rows = tab.texts(css("tbody tr"))
-  while not tab.is_disabled("Next page") {
-    tab.click("Next page")
-    rows += tab.texts(css("tbody tr"))
+  var rows = tab.texts(css(".catalog tbody tr"))
+  while not tab.is_disabled(css(".catalog [aria-label='Next page']")) {
+    tab.click(css(".catalog [aria-label='Next page']"))
+    rows += tab.texts(css(".catalog tbody tr"))
   }
 
   rows
@@ -94,10 +94,11 @@ test "usable scenes are ranked by the ground in the area, beside what they're li
   known = Model(model.opening())
   ids = (known.before + known.after).sorted_by(id => -known.shown_by(id))[..10]
   expect column(tab, 1) == ids.map(id => known.name(id))
-  expect tab.bounding_box(css("tbody tr:first-child .share i i")).width.is_near(0.94 * 110.0, 1.0)
+  expect tab.bounding_box(css(".catalog tbody tr:first-child .share i i")).width
+    .is_near(0.94 * 110.0, 1.0)
   expect column(tab, 4) == ids.map(id => "{known.listed_percent(id)}%")
   expect column(tab, 5) == ids.map(id => known.percent(known.shown_by(id)))
-  expect tab.texts(css("tbody tr", showing: "Heron 174"))
+  expect tab.texts(css(".catalog tbody tr", showing: "Heron 174"))
     == ["Heron 174 Sep 16, 2026 2 days after 50 cm 84% 90% Free for relief In use"]
 }
 
@@ -108,7 +109,7 @@ test "a scene that's filtered out says why, and can be seen but not used" {
   tab.click("Include scenes that are filtered out")
   tab.click("Taken")
   expect column(tab, 7) == List.filled(10, "Too old")
-  tab.click(css("tbody tr:first-child button"))
+  tab.click(css(".catalog tbody tr:first-child button"))
   expect tab.texts(css(".inspection .badge")) == ["Too old"]
     and not tab.is_visible("Use this scene")
 }

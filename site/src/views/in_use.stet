@@ -31,6 +31,7 @@ fn download() {
 
 view UsedScene(listing: Listing) {
   live is_alone = desk.used_before == [listing.id] or desk.used_after == [listing.id]
+  live needed_by = desk.tasks.count(it => it.before.id == listing.id or it.after.id == listing.id)
 
   fn remove() {
     desk.revise(desk.in_use.filter(id => id != listing.id))
@@ -38,7 +39,12 @@ view UsedScene(listing: Listing) {
   }
 
   <li>
-    <SceneLine listing={listing}/>
+    <div>
+      <SceneLine listing={listing}/>
+      <small class="needed">
+        if @needed_by == 0 { "In no task" } else { "In {@needed_by.with_noun("task", "tasks")}" }
+      </small>
+    </div>
     <small class.warning={not listing.permission.allows_tracing}>{listing.permission.label}</small>
     <button
       class="ghost icon small"

@@ -1,0 +1,6 @@
+header label { display: flex; align-items: center; gap: 8px; margin: 0; font-size: 13px; font-weight: 400; color: var(--muted-foreground) }
+header select { width: auto; color: var(--foreground) }
+.totals { display: grid; margin: 0 0 4px; font-size: 13px }
+.totals .warning, small.look-only { color: var(--outline) }
+#tasks :global(:is(th, td)) { height: auto; padding: 5px 4px; font-size: 13px }
+footer { display: flex; flex-wrap: wrap; align-items: center; justify-content: space-between; gap: 4px 12px; margin-top: 6px; font-size: 13px }

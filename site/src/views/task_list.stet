@@ -1,0 +1,97 @@
+// The mapping tasks, in order, and what they add up to.
+import fields
+import extra/data_table
+import extra/data_table/pagination { Pagination }
+import ../desk
+import ../rules/squares { SquareSize }
+import ./words
+
+const page_size = 8
+
+data Row { name: Text, before: Text, after: Text, cells: Int, can_trace: Bool }
+
+Row is fields.Fields
+
+pub view TaskList() {
+  <section id="tasks" class="panel" aria-labelledby="tasks-title" tabindex="-1">
+    <header>
+      <h2 id="tasks-title">"Mapping tasks"</h2>
+      <label>
+        "Square size"
+        <select value={desk.square_size} on.change={desk.set_square_size(value)}>
+          for size in SquareSize.all { <option value={size.name}>"{size.km} km"</option> }
+        </select>
+      </label>
+    </header>
+    if desk.tasks.is_empty() {
+      <p class="nothing">"There are no tasks, since no ground can be compared."</p>
+    } else {
+      <Totals/>
+      <Pages/>
+    }
+  </section>
+}
+
+view Totals() {
+  live square_count = desk.tasks.count(it => it.number == 1)
+  live held = desk.tasks.sum(it => it.spots.size)
+  live look_only = desk.tasks.sum(it => if it.can_trace() { 0 } else { it.spots.size })
+  live left_out = desk.views.spots - @held
+
+  <p class="totals">
+    <span>
+      "{desk.tasks.size.with_noun("task", "tasks")} in {@square_count.with_noun("square", "squares")}, with {words.square_km(@held)} of ground."
+    </span>
+    if @look_only > 0 {
+      <span class="warning">"{words.square_km(@look_only)} is look only."</span>
+    }
+    if @left_out > 0 {
+      <span class="muted">"{words.square_km(@left_out)} of your area is in no task."</span>
+    }
+  </p>
+}
+
+view Pages() {
+  var query = data_table.Query { page_size }
+  live rows = desk.tasks.map(it => Row {
+    name: it.name(),
+    before: it.before.name,
+    after: it.after.name,
+    cells: it.spots.size,
+    can_trace: it.can_trace(),
+  })
+
+  live columns = [
+    data_table.column("name", "Task", sortable: false),
+    data_table.column("before", "Before", sortable: false),
+    data_table.column("after", "After", sortable: false),
+    data_table.column("cells", "Ground", sortable: false, numeric: true),
+  ]
+  live table = data_table.table(@rows, row => row.name, @columns, @query, on.query: @query = value)
+
+  <data_table.Table table={@table} label="Tasks" cards={false}>
+    view cell(row, field) { <Cell row={row} field={field}/> }
+  </data_table.Table>
+  <footer>
+    if @table.page_count > 1 {
+      <Pagination
+        label="Pages of tasks"
+        page={@table.page_number}
+        page_count={@table.page_count}
+        on.change={@query.page = value}
+      />
+    }
+  </footer>
+}
+
+view Cell(row: Row, field: Str) {
+  match field {
+    "name" => <span>
+      {row.name}
+      if not row.can_trace { " " <small class="look-only">"Look only"</small> }
+    </span>
+    "before" => "{row.before}"
+    "after" => "{row.after}"
+    else => "{words.square_km(row.cells)}"
+  }
+}
