@@ -2,7 +2,7 @@
 
 @palette { color: #3ecf9a; gray: cool }
 
-/* Blue always stands for before, orange for after, and green for ground that can be compared. */
+/* Blue always stands for before, orange for after, green for ground that can be compared, and violet for a task. */
 :root {
   --font-size: 14px;
   --radius: 8px;
@@ -11,6 +11,7 @@
   --neither: #f06bb5;
   --clear: #3ecf9a;
   --outline: #ffe566;
+  --task: #c9a6ff;
 }
 
 .before, .lacks_before { --tone: var(--before) }
@@ -25,6 +26,9 @@
 
 .workspace { display: grid; grid-template-columns: minmax(0, 1fr) 400px; gap: 14px; align-items: start }
 .workspace > .stack { gap: 14px }
+
+/* The map stays beside the list of tasks, which lights its ground. */
+.workspace > .stack:first-child { position: sticky; top: 8px }
 
 .panel { padding: 12px 14px; border: 1px solid var(--border); border-radius: 12px; background: var(--card) }
 .panel:focus-visible { outline: none }

@@ -6,8 +6,8 @@ import ./link
 import ./mission { EventDate, Mission }
 import ./rules/area { Area }
 import ./rules/coverage
-import ./rules/grid { Point }
-import ./rules/handout
+import ./rules/grid { Cell, Point }
+import ./rules/handout { Task }
 import ./rules/plan
 import ./rules/ranking
 import ./rules/scene { Filters }
@@ -67,6 +67,7 @@ pub live grounds = coverage.cover(@views, @in_use)
 pub live comparable = coverage.count_comparable(@views, @in_use)
 pub live steps = suggestions.suggest(@views, @in_use)
 pub live tasks = handout.hand_out(@views, @region, @in_use, @square_size)
+pub live task_squares = @tasks.filter(it => it.number == 1).map(it => it.square)
 
 // The rules' proofs stop where their answers are put together here, so each page test checks that.
 tested claim every id in @in_use { @listed[id].is_usable() }
@@ -76,6 +77,10 @@ tested claim @in_use.is_empty() or every id, entry in @listed {
 }
 
 tested claim @tasks.sum(it => it.spots.size) == @comparable
+
+pub fn task_named(name: Str) -> Task? { @tasks.first_where(it => it.name() == name) }
+
+pub fn cells_of(task: Task) -> List<Cell> { task.spots.map(spot => @region.cells[spot]) }
 
 pub fn set_event(day: EventDate) { @current.event = day }
 

@@ -18,6 +18,12 @@ pub data Model {
 
 pub fn opening() -> Mission { mission.example(mission.first_seed) }
 
+// The opening example, once these scenes have been added to its best pair.
+pub fn after_adding(names: [Str]) -> Mission {
+  known = Model(opening())
+  Mission { ..opening(), picks: known.in_use() + names.map(name => known.id_of(name)) }
+}
+
 pub fn Model.new(asked: Mission) -> Model { from_archive(Archive(Landscape(asked.seed)), asked) }
 
 // An archive is slow to generate, so a long test keeps one.

@@ -5,6 +5,7 @@
 .picture { position: absolute; inset: 0; width: 100%; height: 100% }
 
 footer { display: flex; flex-wrap: wrap; align-items: center; justify-content: space-between; gap: 6px 16px }
+.switches { display: flex; align-items: center; gap: 16px }
 footer label { gap: 6px; margin: 0; font-size: 13px }
 
 .divider { position: absolute; inset-block: 0; width: 2px; margin-left: -1px; background: #fffd; pointer-events: none }

@@ -11,6 +11,9 @@ import ./summary { Legend, Summary }
 
 const most_zoom = 5.0
 
+// This outlasts the panel, which starts over with each landscape.
+var shows_tasks = false
+
 pub view MapPanel() {
   var zoom = Zoom.new()
   var marks_holes = true
@@ -68,15 +71,23 @@ pub view MapPanel() {
     <footer>
       if outlining.is_drawing {
         <small>"Enter finishes, Backspace takes back a corner, and Escape gives up."</small>
-      } else if @is_comparing and desk.in_use.is_empty() {
-        <small>"There's no pair to compare, so the map shows no imagery."</small>
       } else {
-        if @is_comparing {
+        is_blank = @is_comparing and desk.in_use.is_empty()
+        if is_blank {
+          <small>"There's no pair to compare, so the map shows no imagery."</small>
+        } else if @is_comparing {
           <Legend/>
         } else {
           <small>"Hatched ground is under cloud, or beyond the edge of this scene."</small>
         }
-        <label><input type="checkbox" checked={edit @marks_holes}/>"Mark holes"</label>
+        <div class="switches">
+          if not is_blank {
+            <label><input type="checkbox" checked={edit @marks_holes}/>"Mark holes"</label>
+          }
+          <label>
+            <input type="checkbox" role="switch" checked={edit @shows_tasks}/>"Show tasks"
+          </label>
+        </div>
       }
     </footer>
   </section>
@@ -103,7 +114,7 @@ view Layers(scale: F64, divider: F64, marks_holes: Bool, on.steer: Point) {
       if desk.inspected is some(id) {
         <Imagery class="picture" ids={[id]} label={desk.scenes[id].listing.name}/>
       }
-      <Overlay scale={scale} marks_holes={marks_holes}/>
+      <Overlay scale={scale} marks_holes={marks_holes} shows_tasks={@shows_tasks}/>
       <VillageNames/>
       <Handles on.steer={on.steer(value)}/>
     }

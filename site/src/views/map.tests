@@ -169,3 +169,38 @@ test "at any zoom, the corner that has the keys is in sight, wherever they take 
     expect_in_sight(tab, "Corner 1")
   }
 }
+
+test "a switch draws and names just the squares that have tasks" {
+  set_time_limit(2m)
+  tab = open_tab("/")
+  expect not tab.is_checked("Show tasks") and tab.count(css(".squares rect")) == 0
+  tab.click("Show tasks")
+  tab.click("Add 2")
+  tasks = Model(model.after_adding(["Plover 159", "Heron 176"])).tasks()
+  firsts = tasks.filter(it => it.name.ends_with("-1"))
+  expect tab.texts(css(".squares text")) == firsts.map(it => it.square)
+  expect tab.count(css(".squares rect")) == 16
+  for task in firsts {
+    (x, y) = (task.cells[0] % 120 / 10 * 100, task.cells[0] / 1200 * 100)
+    place = "[x='{x}'][y='{y}']"
+    expect tab.texts(css(".squares rect{place}[width='100'][height='100'] + text{place}"))
+      == [task.square]
+  }
+
+  tab.type("Days before", "1")
+  tab.type("Days after", "1")
+  expect tab.is_checked("Show tasks") and tab.count(css(".squares rect")) == 0
+}
+
+test "on a phone, the smallest squares are only named once the map is zoomed" {
+  set_time_limit(2m)
+  tab = open_tab("/")
+  tab.click("Show tasks")
+  tab.type("Square size", "1 km")
+  name = css(".squares text", text: "M4")
+  expect tab.is_visible(name)
+  tab.resize(360, 740)
+  expect not tab.is_visible(name) and tab.count(css(".squares rect")) == 45
+  tab.click("Zoom in")
+  expect tab.is_visible(name)
+}

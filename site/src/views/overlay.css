@@ -5,13 +5,17 @@
 .gains { fill: var(--clear); fill-opacity: 0.85 }
 .holes rect { fill: var(--tone) }
 
-.village {
+.lit { fill: var(--task); fill-opacity: 0.85 }
+.squares rect { fill: none; stroke: #fffc; stroke-width: calc(1.25 * var(--unit)) }
+
+.village, .squares text {
   fill: white;
   stroke: #10151b;
   stroke-width: calc(4 * var(--unit));
   stroke-linejoin: round;
   paint-order: stroke;
-  font-size: calc(18 * var(--unit));
   font-weight: 600;
-  text-anchor: middle;
 }
+.village { font-size: calc(18 * var(--unit)); text-anchor: middle }
+.squares text { fill: var(--task); font-size: calc(16 * var(--unit)) }
+@container (max-width: 700px) { .squares.small text { display: none } }

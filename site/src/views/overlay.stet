@@ -4,10 +4,11 @@ import ../rules/coverage { Ground }
 import ../rules/grid
 import ../shapes
 import ./holes
+import ./task_list
 
 const kinds_of_hole: List<Ground> = [:lacks_before, :lacks_after, :lacks_both]
 
-pub view Overlay(scale: F64, marks_holes: Bool) {
+pub view Overlay(scale: F64, marks_holes: Bool, shows_tasks: Bool) {
   <svg class="overlay" viewBox="0 0 {grid.width} {grid.height}">
     <path class="outside" d="M0 0H{grid.width}V{grid.height}H0Z{shapes.blocks(desk.region.cells)}"/>
     if desk.inspected is some(id) {
@@ -26,6 +27,10 @@ pub view Overlay(scale: F64, marks_holes: Bool) {
       }
       if holes.previewed_plan is some(plan) { <path class="gains" d={gains_of(plan)}/> }
     }
+    if task_list.previewed is some(task) {
+      <path class="lit" d={shapes.blocks(desk.cells_of(task))}/>
+    }
+    if shows_tasks { <Squares scale={scale}/> }
     <path class="guide" d={shapes.ring(desk.corners)}/>
     <path class="outline" d={shapes.line_round(desk.region)}/>
   </svg>
@@ -45,6 +50,18 @@ fn gains_of(plan: [Int]) -> Text {
     desk.region,
     spot => then[spot] == :comparable and desk.grounds[spot] != :comparable,
   )
+}
+
+// The squares that have tasks. The style sheet leaves out their names if they're `small` and the
+// frame is too.
+view Squares(scale: F64) {
+  <g class="squares" class.small={F64(desk.square_size.km) * scale < 1.5}>
+    for square in desk.task_squares key square.name() {
+      corner = square.top_left()
+      <rect x={corner.x} y={corner.y} width={square.side()} height={square.side()}/>
+      <text x={corner.x} y={corner.y} dx="0.25em" dy="1.1em">{square.name()}</text>
+    }
+  </g>
 }
 
 pub view VillageNames() {

@@ -12,6 +12,11 @@ data Row { name: Text, before: Text, after: Text, cells: Int, can_trace: Bool }
 
 Row is fields.Fields
 
+// The name of the task that's being pointed at, whose ground the map lights up.
+var pointed_at: Text? = none
+
+pub live previewed = if @pointed_at is some(name) { desk.task_named(name) } else { none }
+
 pub view TaskList() {
   <section id="tasks" class="panel" aria-labelledby="tasks-title" tabindex="-1">
     <header>
@@ -33,14 +38,13 @@ pub view TaskList() {
 }
 
 view Totals() {
-  live square_count = desk.tasks.count(it => it.number == 1)
   live held = desk.tasks.sum(it => it.spots.size)
   live look_only = desk.tasks.sum(it => if it.can_trace() { 0 } else { it.spots.size })
   live left_out = desk.views.spots - @held
 
   <p class="totals">
     <span>
-      "{desk.tasks.size.with_noun("task", "tasks")} in {@square_count.with_noun("square", "squares")}, with {words.square_km(@held)} of ground."
+      "{desk.tasks.size.with_noun("task", "tasks")} in {desk.task_squares.size.with_noun("square", "squares")}, with {words.square_km(@held)} of ground."
     </span>
     if @look_only > 0 {
       <span class="warning">"{words.square_km(@look_only)} is look only."</span>
@@ -69,8 +73,24 @@ view Pages() {
   ]
   live table = data_table.table(@rows, row => row.name, @columns, @query, on.query: @query = value)
 
+  // A row that goes from under the pointer isn't told that it has left.
+  task forget_old_rows {
+    restart on @rows, @table.page_number
+
+    @pointed_at = none
+  }
+
   <data_table.Table table={@table} label="Tasks" cards={false}>
-    view cell(row, field) { <Cell row={row} field={field}/> }
+    view row(index, row) {
+      <data_table.TableRow
+        table={@table}
+        index={index}
+        row={row}
+        cell={Cell}
+        on.pointermove={@pointed_at = row.id}
+        on.pointerleave={@pointed_at = none}
+      />
+    }
   </data_table.Table>
   <footer>
     if @table.page_count > 1 {

@@ -2,7 +2,7 @@ import test_tabs { BrowserTab, css, open_tab, wait }
 import ../link
 import ../mission { Mission }
 import ../model { Model }
-import ../pages { expect_tasks, task_rows, task_totals }
+import ../pages { cells_drawn, expect_tasks, task_rows, task_totals }
 
 with test_tabs
 
@@ -131,4 +131,21 @@ test "the whole map's tasks agree with the model, with many scenes, of which som
   expect known.tasks()
     .any(it => not known.can_trace([it.before, it.after]) and it.name.ends_with("-4"))
   expect_tasks(open_tab("/#{link.write(asked)}"), known)
+}
+
+test "pointing at a task lights just its ground, on a map that's in sight" {
+  set_time_limit(2m)
+  tab = open_tab("/")
+  tab.resize(1280, 720)
+  tab.click("Add 2")
+  known = Model(model.after_adding(["Plover 159", "Heron 176"]))
+  expect tab.count(css(".lit")) == 0
+  for i, task in known.tasks()[..8] {
+    tab.hover(css("#tasks tbody tr:nth-child({i + 1})"))
+    expect cells_drawn(tab, ".lit") == task.cells
+    expect 0.0 <= tab.bounding_box(css(".lit")).y < 700.0
+  }
+
+  tab.hover(css("#tasks h2"))
+  expect tab.count(css(".lit")) == 0
 }
