@@ -18,7 +18,7 @@ pub live available: List<Command<Order>> = if outlining.is_drawing {
   ]
 } else if outlining.held is not none {
   [Command { id: :put_back, label: "Put the corner back", keys: "escape" }]
-} else if desk.inspected is not none {
+} else if desk.inspected is not none or desk.open_task is not none {
   undo_and_redo
     + [Command { id: Order.compare, label: "Go back to the comparison", keys: "escape" }]
 } else {

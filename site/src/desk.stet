@@ -32,8 +32,15 @@ var history = History<Mission>.new()
 pub live can_undo = @history.can_undo() or @current != @settled
 pub live can_redo = @history.can_redo() and @current == @settled
 
-// The id of a scene that's being looked at by itself.
-pub var inspected: Int? = none
+// What the map shows: all the scenes in use, one scene by itself, or one task.
+type Subject = comparison | scene(id: Int) | task(name: Text)
+var subject = Subject.comparison
+
+pub live inspected: Int? = if @subject is :scene(id) { id } else { none }
+pub live open_task = if @subject is :task(name) { task_named(name) } else { none }
+
+// This lets the map go back to a task that's opened again after it was panned out of sight.
+pub var tasks_opened = 0
 
 // Each part has a live value of its own, so that moving a corner doesn't remake the landscape.
 pub live seed = @current.seed
@@ -82,38 +89,55 @@ pub fn task_named(name: Str) -> Task? { @tasks.first_where(it => it.name() == na
 
 pub fn cells_of(task: Task) -> List<Cell> { task.spots.map(spot => @region.cells[spot]) }
 
-pub fn set_event(day: EventDate) { @current.event = day }
+// After any change, the open task's name could mean other ground.
+fn change_to(next: Mission) {
+  if next != @current { close_task() }
+  @current = next
+}
 
-pub fn set_filters(chosen: Filters) { @current.filters = chosen }
+fn close_task() {
+  if @subject is :task(_) { @subject = :comparison }
+}
+
+pub fn set_event(day: EventDate) { change_to(Mission { ..@current, event: day }) }
+
+pub fn set_filters(chosen: Filters) { change_to(Mission { ..@current, filters: chosen }) }
 
 pub fn set_square_size(size: SquareSize) {
-  @current.square_size = size
+  change_to(Mission { ..@current, square_size: size })
   settle()
 }
 
 pub fn pick(ids: [Int]) {
-  @current.picks = copy ids
-  @inspected = none
+  change_to(Mission { ..@current, picks: ids })
+  @subject = :comparison
   settle()
 }
 
 // Adds to the scenes in use, or removes some.
 pub fn revise(wanted: [Int]) { pick(plan.revise(@views, @picks, wanted)) }
 
-pub fn inspect(id: Int?) { @inspected = id }
+pub fn inspect(id: Int?) { @subject = if id is some(it) { :scene(it) } else { :comparison } }
 
-pub fn reshape(outline: [Point]) { @current.corners = copy outline }
+// Does nothing if there's no such task.
+pub fn show_task(name: Str) {
+  if task_named(name) is none { return }
+  @subject = :task(name)
+  @tasks_opened += 1
+}
+
+pub fn reshape(outline: [Point]) { change_to(Mission { ..@current, corners: outline }) }
 
 // Scenes that were picked for one area say nothing about another.
 pub fn start_area(outline: [Point]) {
-  @current.corners = copy outline
+  reshape(outline)
   pick([])
 }
 
 pub fn open(opened: Mission) {
   settle()
-  @current = opened
-  @inspected = none
+  change_to(opened)
+  @subject = :comparison
   settle()
 }
 
@@ -130,7 +154,7 @@ pub fn settle() {
   @settled = @current
 }
 
-pub fn revert() { @current = @settled }
+pub fn revert() { change_to(@settled) }
 
 pub fn undo() {
   settle()

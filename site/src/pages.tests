@@ -1,5 +1,5 @@
 // Steps and checks that the page tests share.
-import test_tabs { BrowserTab, css, wait }
+import test_tabs { BrowserTab, TestColor, css, wait }
 import ./mission { Mission }
 import ./model { Model }
 
@@ -125,4 +125,23 @@ pub fn cells_drawn(tab: BrowserTab, selector: Str) -> List<Int> {
   }
 
   cells
+}
+
+pub fn color_of(tab: BrowserTab, picture: Str, cell: Int) -> TestColor {
+  canvas = css("canvas[aria-label='{picture}']")
+  scale = tab.bounding_box(canvas).width / 120.0
+  tab.color_at(canvas, (F64(cell % 120) + 0.5) * scale, (F64(cell / 120) + 0.5) * scale)
+}
+
+pub fn is_cloud(color: TestColor) -> Bool { color.r > 150 and color.b > 185 and color.b >= color.r }
+
+// Turns the list's pages until it comes to the task.
+pub fn open_task(tab: BrowserTab, name: Str) {
+  while tab.count("Open {name}") == 0 { tab.click(css("#tasks [aria-label='Next page']")) }
+  tab.click("Open {name}")
+}
+
+// What's above the map, as in "H4-2, 0.36 km², before: Plover 157 Jul 19, 2026, after: …".
+pub fn task_bar(tab: BrowserTab) -> Text {
+  tab.texts(css(".task-bar :is(.name, .ground > *, .scene-line)")).join(", ")
 }

@@ -25,10 +25,13 @@ pub fn blocks(cells: [Cell]) -> Text {
   path
 }
 
+// The rest of the map, when it's filled by the even-odd rule.
+pub fn all_but(cells: [Cell]) -> Text { "M0 0H{grid.width}V{grid.height}H0Z{blocks(cells)}" }
+
 // Each edge is a stroke of its own, so this path can't be filled.
-pub fn line_round(area: Area) -> Text {
+pub fn line_round(cells: [Cell]) -> Text {
   var path = ""
-  for edge in border.edges(area) {
+  for edge in border.edges(cells) {
     (x, y) = (edge.column * grid.cell_size, edge.row * grid.cell_size)
     path.add("M{x} {y}{if edge.runs_south { "v" } else { "h" }}{grid.cell_size}")
   }

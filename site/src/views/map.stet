@@ -3,8 +3,10 @@ import extra/zoomable { Zoom, Zoomable }
 import ../desk
 import ../outlining
 import ../rules/grid { Point }
+import ../rules/squares { Square }
 import ./imagery { BareGround, Imagery }
 import ./inspection { InspectionBar }
+import ./open_task { TaskBar }
 import ./outline { Draft, DraftBar, Handles }
 import ./overlay { Overlay, VillageNames }
 import ./summary { Legend, Summary }
@@ -20,12 +22,26 @@ pub view MapPanel() {
   live is_comparing = not outlining.is_drawing and desk.inspected is none
 
   // The divider's place is a percentage of the frame, so it stays in sight when the map is zoomed.
+  // An open task has a place of its own, which starts in the middle of its square.
   var divider = 58
-  live divider_on_map = (@zoom.x - 0.5 / @zoom.scale) * 100.0 + F64(@divider) / @zoom.scale
+  var task_divider = 50
+  live place = if desk.open_task is none { @divider } else { @task_divider }
+  live divider_on_map = (@zoom.x - 0.5 / @zoom.scale) * 100.0 + F64(@place) / @zoom.scale
+
+  task follow_the_open_task {
+    restart on desk.open_task, desk.tasks_opened
+
+    if desk.open_task is some(open) {
+      (@zoom, @task_divider) = framing(open.square)
+    } else if outlining.held is none {
+      @zoom = Zoom.new()
+    }
+  }
 
   task find_a_distant_outline {
     restart on desk.corners
 
+    if desk.open_task is not none { return }
     if outlining.held is none and not desk.corners.any(corner => is_in_frame(corner, @zoom)) {
       @zoom = Zoom.new()
     }
@@ -52,6 +68,8 @@ pub view MapPanel() {
         <DraftBar/>
       } else if desk.inspected is some(id) {
         <InspectionBar entry={desk.listed[id]}/>
+      } else if desk.open_task is some(open) {
+        <TaskBar task={open}/>
       } else {
         <Summary/>
       }
@@ -65,7 +83,11 @@ pub view MapPanel() {
           on.steer={bring_into_sight(value)}
         />
       </Zoomable>
-      if @is_comparing { <Divider place={edit @divider}/> }
+      if desk.open_task is not none {
+        <Divider place={edit @task_divider}/>
+      } else if @is_comparing {
+        <Divider place={edit @divider}/>
+      }
       <ScaleBar scale={@zoom.scale}/>
     </div>
     <footer>
@@ -93,18 +115,43 @@ pub view MapPanel() {
   </section>
 }
 
+// The zoom that shows the square with a margin, and the divider's place that then halves it.
+fn framing(square: Square) -> (Zoom, Int) {
+  (corner, side) = (square.top_left(), F64(square.side()))
+  x = (F64(corner.x) + side / 2.0) / F64(grid.width)
+  y = (F64(corner.y) + side / 2.0) / F64(grid.height)
+  scale = min(0.8 * F64(grid.height) / side, most_zoom)
+
+  // The frame stops at the edges of the map.
+  reach = 0.5 / scale
+  zoom = Zoom.new(scale: scale, x: x.clamp(reach, 1.0 - reach), y: y.clamp(reach, 1.0 - reach))
+  (zoom, (50.0 + (x - zoom.x) * scale * 100.0).round().to_int_clamped(0, 100))
+}
+
 fn is_in_frame(point: Point, zoom: Zoom) -> Bool {
   across = F64(point.x) / F64(grid.width) - zoom.x
   down = F64(point.y) / F64(grid.height) - zoom.y
   max(across.abs(), down.abs()) <= 0.5 / zoom.scale
 }
 
-// The comparison stays painted under whatever else is shown, so that it comes back at once.
+// The comparison stays painted under a drawing or a single scene, so that it comes back at once.
 view Layers(scale: F64, divider: F64, marks_holes: Bool, on.steer: Point) {
+  live before: List<Int> = if desk.open_task is some(open) {
+    [open.before.id]
+  } else {
+    desk.used_before
+  }
+
+  live after: List<Int> = if desk.open_task is some(open) {
+    [open.after.id]
+  } else {
+    desk.used_after
+  }
+
   <div class="layers" style.--zoom="{scale}">
-    <Imagery class="picture" ids={desk.used_before} label="Before the disaster"/>
+    <Imagery class="picture" ids={@before} label="Before the disaster"/>
     <div class="picture" style.clip-path="inset(0 0 0 {divider}%)">
-      <Imagery class="picture" ids={desk.used_after} label="After the disaster"/>
+      <Imagery class="picture" ids={@after} label="After the disaster"/>
     </div>
     if outlining.is_drawing {
       <BareGround class="picture"/>

@@ -1,19 +1,11 @@
 import test_tabs { BrowserTab, TestColor, css, open_tab, wait }
 import ../model { Model }
-import ../pages { cells_drawn, expect_coverage }
+import ../pages { cells_drawn, color_of, expect_coverage, is_cloud }
 import ../rules/grid
 import ../world/geometry
 import ../world/landscape { Landscape }
 
 with test_tabs
-
-fn color_of(tab: BrowserTab, picture: Str, cell: Int) -> TestColor {
-  canvas = css("canvas[aria-label='{picture}']")
-  scale = tab.bounding_box(canvas).width / 120.0
-  tab.color_at(canvas, (F64(cell % 120) + 0.5) * scale, (F64(cell / 120) + 0.5) * scale)
-}
-
-fn is_cloud(color: TestColor) -> Bool { color.r > 150 and color.b > 185 and color.b >= color.r }
 
 fn is_water(color: TestColor) -> Bool { color.b > color.r + 30 and not is_cloud(color) }
 

@@ -5,6 +5,10 @@
 .gains { fill: var(--clear); fill-opacity: 0.85 }
 .holes rect { fill: var(--tone) }
 
+.beyond-task { fill: #05080c; fill-opacity: 0.5; fill-rule: evenodd }
+
+/* This is wider than the yellow line, so that both show where they run together. */
+.task-edge { fill: none; stroke: var(--task); stroke-width: calc(6.5 * var(--unit)); stroke-linecap: square }
 .lit { fill: var(--task); fill-opacity: 0.85 }
 .squares rect { fill: none; stroke: #fffc; stroke-width: calc(1.25 * var(--unit)) }
 

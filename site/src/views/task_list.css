@@ -4,5 +4,10 @@ header select { width: auto; color: var(--foreground) }
 .totals .warning, small.look-only { color: var(--outline) }
 #tasks :global(:is(th, td)) { height: auto; padding: 5px 4px; font-size: 13px }
 footer { display: flex; flex-wrap: wrap; align-items: center; justify-content: space-between; gap: 4px 12px; margin-top: 6px; font-size: 13px }
-#tasks :global(tr:not(:hover)) { --row-background: var(--card) }
+#tasks :global(tr:not(:hover, :has([aria-current="true"]))) { --row-background: var(--card) }
 #tasks :global(th) { background: var(--card) }
+.row-link { color: var(--task); font-size: inherit; font-weight: 600 }
+
+/* On a phone, "Look only" may have to go under the name. */
+#tasks :global(td:first-child) { white-space: normal }
+.look-only { white-space: nowrap }

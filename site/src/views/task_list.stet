@@ -4,6 +4,7 @@ import extra/data_table
 import extra/data_table/pagination { Pagination }
 import ../desk
 import ../rules/squares { SquareSize }
+import ./open_task
 import ./words
 
 const page_size = 8
@@ -80,6 +81,12 @@ view Pages() {
     @pointed_at = none
   }
 
+  task turn_to_the_open_task {
+    restart on desk.open_task
+
+    if desk.tasks.find(desk.open_task else return) is some(i) { @query.page = i / page_size + 1 }
+  }
+
   <data_table.Table table={@table} label="Tasks" cards={false}>
     view row(index, row) {
       <data_table.TableRow
@@ -107,7 +114,16 @@ view Pages() {
 view Cell(row: Row, field: Str) {
   match field {
     "name" => <span>
-      {row.name}
+      <button
+        class="link row-link"
+        aria-label="Open {row.name}"
+        aria-current={desk.open_task?.name() == row.name}
+        on.click={open_task.open(row.name)}
+        on.focus={@pointed_at = row.name}
+        on.blur={@pointed_at = none}
+      >
+        {row.name}
+      </button>
       if not row.can_trace { " " <small class="look-only">"Look only"</small> }
     </span>
     "before" => "{row.before}"

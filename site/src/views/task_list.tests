@@ -148,4 +148,6 @@ test "pointing at a task lights just its ground, on a map that's in sight" {
 
   tab.hover(css("#tasks h2"))
   expect tab.count(css(".lit")) == 0
+  tab.press_in("Open G2-1", "tab")
+  expect cells_drawn(tab, ".lit") == known.tasks()[1].cells
 }
