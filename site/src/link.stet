@@ -1,14 +1,21 @@
-// A mission as the part of an address after its "#", so that it can be bookmarked or sent.
+// A mission as the part of an address after its "#", so that it can be bookmarked or sent. The name
+// of an open task follows it, after a "/".
 import codec
 import json
 import ./mission { Mission }
 import ./world/archive { Satellite }
 
-pub fn write(shared: Mission) -> Text { codec.base64_url(json.encode(shared)) }
+pub fn write(shared: Mission, task: Str? = none) -> Text {
+  choices = codec.base64_url(json.encode(shared))
+  if task is some(name) { "{choices}/{name}" } else { choices }
+}
+
+// The mission needn't have a task of this name.
+pub fn task_in(fragment: Str) -> Text? { fragment.cut('/').1.map(name => Text(name)) }
 
 // Anyone can write a link, so this refuses whatever the page's own controls couldn't have made.
 pub fn read(fragment: Str) -> Mission? {
-  bytes = try codec.from_base64_exact(fragment, codec.base64_url_safe)
+  bytes = try codec.from_base64_exact(fragment.cut('/').0, codec.base64_url_safe)
   shared = try json.try_decode<Mission>(try bytes.utf8())
   is_sound = shared.corners.size >= mission.fewest_corners
     and Satellite.all.any(satellite => satellite.pixel_cm == shared.filters.max_pixel_cm)
@@ -18,7 +25,9 @@ pub fn read(fragment: Str) -> Mission? {
 
 test "a link reads back as the mission that it was written from" {
   shared = Mission { ..mission.example(7), picks: [3, 70], square_size: :four_km }
-  expect read(write(shared)) == shared
+  expect read(write(shared)) == shared and task_in(write(shared)) is none
+  with_task = write(shared, task: "D3-4")
+  expect read(with_task) == shared and task_in(with_task) == "D3-4"
 }
 
 test "a link from before there were squares opens at 2 km" {

@@ -2,7 +2,7 @@ import test_tabs { css, open_tab, wait }
 import time { Date }
 import ./mission { Mission }
 import ./model { Model }
-import ./pages { expect_coverage, expect_ranking }
+import ./pages { expect_coverage, expect_ranking, headline, open_task, task_bar }
 
 with test_tabs
 
@@ -97,4 +97,70 @@ test "Back from a link goes to the example, and Forward returns to the work" {
   expect tab.value("Days after") == "30" and tab.address() == "/"
   tab.forward()
   expect tab.value("Days after") == "45"
+}
+
+test "the address holds the open task, and lets go of it when it's closed" {
+  set_time_limit(2m)
+  tab = open_tab("/")
+  tab.click("Add 2")
+  open_task(tab, "H4-2")
+  wait(1s)
+  address = tab.address()
+  other = open_tab(address, browser: "colleague")
+  expect task_bar(other).starts_with("H4-2, 0.36 km², ") and task_bar(other) == task_bar(tab)
+  expect other.is_disabled("Undo") and not other.is_disabled("Zoom out")
+  expect other.texts(css("#tasks [aria-current=true]")) == ["H4-2"]
+  tab.click("Copy link")
+  expect tab.copied()?.ends_with(address) == true and tab.is_visible("Copied a link to task H4-2.")
+  tab.click("Back")
+  wait(1s)
+  tab.reload()
+  expect task_bar(tab) == "" and headline(tab).starts_with("99%")
+}
+
+test "a link opens its task at its own size, and one to a task that isn't there opens none" {
+  set_time_limit(2m)
+  tab = open_tab("/")
+  tab.click("Add 4")
+  tab.type("Square size", "4 km")
+  open_task(tab, "D3-4")
+  wait(1s)
+  other = open_tab(tab.address(), browser: "colleague")
+  expect other.value("Square size") == "four_km"
+  expect task_bar(other)
+    == "D3-4, 0.04 km², before: Plover 159 Jul 23, 2026, after: Heron 175 Sep 19, 2026"
+
+  two_scenes = Mission { ..model.after_adding([]), square_size: :four_km }
+  other.visit("/#{link.write(two_scenes, task: each("D3-4", "", "Z99-0/x"))}")
+  expect other.value("Square size") == "four_km" and headline(other).starts_with("85%")
+  expect task_bar(other) == "" and other.count(css(".toast")) == 0
+
+  // The name isn't kept for when such a task comes to be.
+  other.click("Add 4")
+  wait(1s)
+  expect task_bar(other) == "" and not other.address().contains("D3-4")
+}
+
+test "a link that's followed on an open page zooms to its task, even far from any corner" {
+  set_time_limit(2m)
+  asked = Mission { ..mission.example(each(38, 11)), corners: mission.whole_map }
+  middle = Model(asked).tasks().first_where(it => it.square == "F4") else panic("F4 has no task")
+  tab = open_tab("/")
+  tab.click("Open G2-1")
+  tab.visit("/#{link.write(asked, task: middle.name)}")
+  wait(1s)
+  expect task_bar(tab).starts_with("F4-1, {model.square_km(middle.cells.size)}, ")
+  expect tab.is_disabled("Zoom in")
+}
+
+test "a damaged link opens no task, and closes none" {
+  set_time_limit(2m)
+  tab = open_tab("/#eyJzZWVk/G2-1")
+  expect tab.is_visible("That link is damaged, so it wasn't opened.") and task_bar(tab) == ""
+  tab.click("Open G2-1")
+  wait(1s)
+  tab.visit("/#eyJzZWVk/G2-1")
+  wait(1s)
+  tab.reload()
+  expect task_bar(tab).starts_with("G2-1")
 }
