@@ -117,7 +117,9 @@ pub fn pick(ids: [Int]) {
 // Adds to the scenes in use, or removes some.
 pub fn revise(wanted: [Int]) { pick(plan.revise(@views, @picks, wanted)) }
 
-pub fn inspect(id: Int?) { @subject = if id is some(it) { :scene(it) } else { :comparison } }
+pub fn inspect(id: Int?) {
+  @subject = if id is some(it) { :scene(it) } else { :comparison }
+}
 
 // Does nothing if there's no such task.
 pub fn show_task(name: Str) {

@@ -1,5 +1,5 @@
 // A mission as the part of an address after its "#", so that it can be bookmarked or sent. The name
-// of an open task follows it, after a "/".
+// of an open task follows it, after a dot.
 import codec
 import json
 import ./mission { Mission }
@@ -7,15 +7,15 @@ import ./world/archive { Satellite }
 
 pub fn write(shared: Mission, task: Str? = none) -> Text {
   choices = codec.base64_url(json.encode(shared))
-  if task is some(name) { "{choices}/{name}" } else { choices }
+  if task is some(name) { "{choices}.{name}" } else { choices }
 }
 
 // The mission needn't have a task of this name.
-pub fn task_in(fragment: Str) -> Text? { fragment.cut('/').1.map(name => Text(name)) }
+pub fn task_in(fragment: Str) -> Text? { fragment.cut('.').1.map(name => Text(name)) }
 
 // Anyone can write a link, so this refuses whatever the page's own controls couldn't have made.
 pub fn read(fragment: Str) -> Mission? {
-  bytes = try codec.from_base64_exact(fragment.cut('/').0, codec.base64_url_safe)
+  bytes = try codec.from_base64_exact(fragment.cut('.').0, codec.base64_url_safe)
   shared = try json.try_decode<Mission>(try bytes.utf8())
   is_sound = shared.corners.size >= mission.fewest_corners
     and Satellite.all.any(satellite => satellite.pixel_cm == shared.filters.max_pixel_cm)

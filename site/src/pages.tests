@@ -1,5 +1,6 @@
 // Steps and checks that the page tests share.
 import test_tabs { BrowserTab, TestColor, css, wait }
+import ./link
 import ./mission { Mission }
 import ./model { Model }
 
@@ -49,14 +50,7 @@ pub fn expect_in_use(tab: BrowserTab, known: Model, ids: [Int]) {
     == ids.filter(id => known.permission(id) == "No tracing").map(id => known.name(id))
   expect tab.is_visible("Download the list") == not ids.is_empty()
   if ids.is_empty() { return }
-
-  // Chromium drops a download if there have been ten in the last second.
-  wait(1s)
-  earlier = tab.downloads().size
-  tab.click("Download the list")
-  [file] = tab.downloads()[earlier..] else panic("there should be one new file")
-  expect file.name == "scenes-{known.asked.event}.csv"
-  expect file.text().lines()[1..].map(line => Text(line)) == ids.map(id => {
+  expect download(tab, "Download the list", "scenes-{known.asked.event}.csv")[1..] == ids.map(id => {
     listing = known.scenes[id].listing
     [
       listing.name,
@@ -84,7 +78,7 @@ pub fn task_rows(tab: BrowserTab) -> List<Text> {
 
 pub fn task_totals(tab: BrowserTab) -> Text { tab.texts(css("#tasks .totals span")).join(" ") }
 
-// Reads back the list of tasks, its totals, and how many of them each scene in use is in.
+// Reads back the list of tasks, its totals, its download, and how many each scene in use is in.
 pub fn expect_tasks(tab: BrowserTab, known: Model) {
   tasks = known.tasks()
   expect task_rows(tab) == tasks.map(it => {
@@ -98,6 +92,7 @@ pub fn expect_tasks(tab: BrowserTab, known: Model) {
   })
 
   expect tab.is_visible("There are no tasks, since no ground can be compared.") == tasks.is_empty()
+  expect tab.is_visible("Download the tasks") == not tasks.is_empty()
   if tasks.is_empty() { return }
   squares = Set.of(tasks.map(it => it.square)).size
   held = known.comparable(known.in_use())
@@ -109,6 +104,38 @@ pub fn expect_tasks(tab: BrowserTab, known: Model) {
   }
 
   expect task_totals(tab) == totals
+  rows = downloaded_tasks(tab, "tasks-{known.asked.event}.csv")
+  expect rows.map(row => row[..7].join(",")) == tasks.map(it => {
+    scenes = [it.before, it.after].map(id => "{known.name(id)},{known.scenes[id].listing.taken}")
+    can_trace = if known.can_trace([it.before, it.after]) { "yes" } else { "no" }
+    "{it.name},{scenes.join(",")},{it.cells.size * 4},{can_trace}"
+  })
+
+  for row in rows {
+    fragment = row[7].cut('#').1 else panic("that's no link")
+    opened = link.read(fragment) else panic("the link is damaged")
+    expect link.task_in(fragment) == row[0]
+    expect Mission { ..opened, picks: opened.picks.sorted() }
+      == Mission { ..known.asked, picks: known.asked.picks.sorted() }
+  }
+}
+
+// The cells of each row under the header.
+pub fn downloaded_tasks(tab: BrowserTab, name: Str) -> List<List<Text>> {
+  lines = download(tab, "Download the tasks", name)
+  expect lines[0] == "task,before,before_taken,after,after_taken,hectares,can_trace,link"
+  lines[1..].map(line => line.split(',').list().map(cell => Text(cell)))
+}
+
+// Presses the button, and gives the lines of the one file that's saved.
+fn download(tab: BrowserTab, button: Str, name: Str) -> List<Text> {
+  // Chromium drops a download if there have been ten in the last second.
+  wait(1s)
+  earlier = tab.downloads().size
+  tab.click(button)
+  [file] = tab.downloads()[earlier..] else panic("there should be one new file")
+  expect file.name == name
+  file.text().lines().map(line => Text(line))
 }
 
 pub fn ids_named(tab: BrowserTab, known: Model, selector: Str) -> List<Int> {

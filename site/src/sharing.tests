@@ -131,7 +131,7 @@ test "a link opens its task at its own size, and one to a task that isn't there 
     == "D3-4, 0.04 km², before: Plover 159 Jul 23, 2026, after: Heron 175 Sep 19, 2026"
 
   two_scenes = Mission { ..model.after_adding([]), square_size: :four_km }
-  other.visit("/#{link.write(two_scenes, task: each("D3-4", "", "Z99-0/x"))}")
+  other.visit("/#{link.write(two_scenes, task: each("D3-4", "", "Z99-0.x"))}")
   expect other.value("Square size") == "four_km" and headline(other).starts_with("85%")
   expect task_bar(other) == "" and other.count(css(".toast")) == 0
 
@@ -155,11 +155,11 @@ test "a link that's followed on an open page zooms to its task, even far from an
 
 test "a damaged link opens no task, and closes none" {
   set_time_limit(2m)
-  tab = open_tab("/#eyJzZWVk/G2-1")
+  tab = open_tab("/#eyJzZWVk.G2-1")
   expect tab.is_visible("That link is damaged, so it wasn't opened.") and task_bar(tab) == ""
   tab.click("Open G2-1")
   wait(1s)
-  tab.visit("/#eyJzZWVk/G2-1")
+  tab.visit("/#eyJzZWVk.G2-1")
   wait(1s)
   tab.reload()
   expect task_bar(tab).starts_with("G2-1")

@@ -3,7 +3,8 @@ header select { width: auto; color: var(--foreground) }
 .totals { display: grid; margin: 0 0 4px; font-size: 13px }
 .totals .warning, small.look-only { color: var(--outline) }
 #tasks :global(:is(th, td)) { height: auto; padding: 5px 4px; font-size: 13px }
-footer { display: flex; flex-wrap: wrap; align-items: center; justify-content: space-between; gap: 4px 12px; margin-top: 6px; font-size: 13px }
+#tasks :global(nav) { justify-content: center; margin-top: 6px }
+.download { width: 100%; margin-top: 8px }
 #tasks :global(tr:not(:hover, :has([aria-current="true"]))) { --row-background: var(--card) }
 #tasks :global(th) { background: var(--card) }
 .row-link { color: var(--task); font-size: inherit; font-weight: 600 }

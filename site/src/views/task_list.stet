@@ -1,8 +1,12 @@
 // The mapping tasks, in order, and what they add up to.
+import browser
 import fields
+import icons { Icon }
+import router
 import extra/data_table
 import extra/data_table/pagination { Pagination }
 import ../desk
+import ../report
 import ../rules/squares { SquareSize }
 import ./open_task
 import ./words
@@ -34,8 +38,18 @@ pub view TaskList() {
     } else {
       <Totals/>
       <Pages/>
+      <button class="download" on.click={download()}>
+        <Icon name={icons.download}/>"Download the tasks"
+      </button>
     }
   </section>
+}
+
+fn download() {
+  page = "{window.origin}{router.url.cut('#').0}"
+  Files.download(
+    File([report.tasks_as_csv(desk.tasks, desk.current, page)], "tasks-{desk.event}.csv")
+  )
 }
 
 view Totals() {
@@ -99,16 +113,14 @@ view Pages() {
       />
     }
   </data_table.Table>
-  <footer>
-    if @table.page_count > 1 {
-      <Pagination
-        label="Pages of tasks"
-        page={@table.page_number}
-        page_count={@table.page_count}
-        on.change={@query.page = value}
-      />
-    }
-  </footer>
+  if @table.page_count > 1 {
+    <Pagination
+      label="Pages of tasks"
+      page={@table.page_number}
+      page_count={@table.page_count}
+      on.change={@query.page = value}
+    />
+  }
 }
 
 view Cell(row: Row, field: Str) {

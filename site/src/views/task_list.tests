@@ -2,7 +2,7 @@ import test_tabs { BrowserTab, css, open_tab, wait }
 import ../link
 import ../mission { Mission }
 import ../model { Model }
-import ../pages { cells_drawn, expect_tasks, task_rows, task_totals }
+import ../pages { cells_drawn, downloaded_tasks, expect_tasks, task_bar, task_rows, task_totals }
 
 with test_tabs
 
@@ -97,6 +97,8 @@ test "only ground that no two scenes in use would let us trace is look only" {
     == ["H4-2", "I4-2", "H5-2"]
   expect rows_of(tab, ["I4"])
     == ["I4-1, Plover 157, Heron 174, 1.88 km²", "I4-2 Look only, Plover 157, Heron 179, 1.12 km²"]
+  saved = downloaded_tasks(tab, "tasks-2026-09-14.csv")
+  expect saved.filter(row => row[6] == "no").map(row => row[0]) == ["H4-2", "I4-2", "H5-2"]
 }
 
 test "with every suggestion taken, the tasks hold all of the area" {
@@ -120,6 +122,7 @@ test "with no pair, the panel says that there are no tasks" {
   tab.type("Days after", "1")
   expect tab.is_visible("There are no tasks, since no ground can be compared.")
   expect task_rows(tab).is_empty() and task_totals(tab) == ""
+  expect not tab.is_visible("Download the tasks")
 }
 
 test "the whole map's tasks agree with the model, with many scenes, of which some can't be traced" {
@@ -150,4 +153,29 @@ test "pointing at a task lights just its ground, on a map that's in sight" {
   expect tab.count(css(".lit")) == 0
   tab.press_in("Open G2-1", "tab")
   expect cells_drawn(tab, ".lit") == known.tasks()[1].cells
+}
+
+fn hectares(rows: [List<Text>]) -> Int { rows.sum(row => row[5].to_int() else panic("no number")) }
+
+test "the download has every task in order, each with a whole address that opens it" {
+  set_time_limit(2m)
+  tab = open_tab("/?from=mail")
+
+  // The task that happens to be open makes no difference to the links.
+  tab.click("Open H2-1")
+  rows = downloaded_tasks(tab, "tasks-2026-09-14.csv")
+  expect rows.size == 15 and hectares(rows) == 3068
+  expect rows[0].join(",")
+    .starts_with("G2-1,Plover 157,2026-07-19,Heron 174,2026-09-16,76,yes,http")
+  tab.click("Open G2-1")
+  tab.click("Copy link")
+  expect tab.copied() == rows[0][7]
+  query = rows[0][7].cut('?').1 else panic("the link has lost part of the address")
+  expect task_bar(open_tab("/?{query}", browser: "volunteer")).starts_with("G2-1, 0.76 km², ")
+
+  tab.click("Places")
+  tab.click("The whole map")
+  tab.type("Square size", "1 km")
+  all = downloaded_tasks(tab, "tasks-2026-09-14.csv")
+  expect (all.size, all[0][0], all[250][0], hectares(all)) == (251, "D1-1", "P16-1", 18856)
 }
