@@ -192,7 +192,12 @@ pub fn Model.tasks(self) -> List<ModelTask> {
   // Sorts are stable, and the pairs began in the catalog's order.
   pairs.sort_by(ids => @days(ids[1]) - @days(ids[0]))
   pairs.sort_by(ids => max(@scenes[ids[0]].listing.pixel_cm, @scenes[ids[1]].listing.pixel_cm))
-  across = match @asked.square_size { :one_km => 5; :two_km => 10; :four_km => 20 }
+  across = match @asked.square_size {
+    :one_km => 5
+    :two_km => 10
+    :four_km => 20
+  }
+
   comparable = @cells_seen(used, true, true)
   var found = List<ModelTask>()
   for row in 0..80 / across {

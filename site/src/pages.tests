@@ -50,22 +50,25 @@ pub fn expect_in_use(tab: BrowserTab, known: Model, ids: [Int]) {
     == ids.filter(id => known.permission(id) == "No tracing").map(id => known.name(id))
   expect tab.is_visible("Download the list") == not ids.is_empty()
   if ids.is_empty() { return }
-  expect download(tab, "Download the list", "scenes-{known.asked.event}.csv")[1..] == ids.map(id => {
-    listing = known.scenes[id].listing
-    [
-      listing.name,
-      known.side(id),
-      "{listing.taken}",
-      "{listing.pixel_cm}",
-      known.permission(id),
-      "{known.shown_by(id) * 4}",
-    ].join(",")
-  })
+  expect download(tab, "Download the list", "scenes-{known.asked.event}.csv")[1..]
+    == ids.map(id => {
+      listing = known.scenes[id].listing
+      [
+        listing.name,
+        known.side(id),
+        "{listing.taken}",
+        "{listing.pixel_cm}",
+        known.permission(id),
+        "{known.shown_by(id) * 4}",
+      ].join(",")
+    })
 }
 
-// Every page of the list of tasks, in rows such as "H4-2 Look only, Plover 157, Heron 179, 0.36 km²".
+// Every page of the list of tasks, in rows such as "H4-2 Look only, Plover 157, Heron 179, 0.36
+// km²".
 pub fn task_rows(tab: BrowserTab) -> List<Text> {
-  (previous, next) = (css("#tasks [aria-label='Previous page']"), css("#tasks [aria-label='Next page']"))
+  (previous, next) =
+    (css("#tasks [aria-label='Previous page']"), css("#tasks [aria-label='Next page']"))
   while tab.count(previous) > 0 and not tab.is_disabled(previous) { tab.click(previous) }
   var cells = tab.texts(css("#tasks td"))
   while tab.count(next) > 0 and not tab.is_disabled(next) {
@@ -96,7 +99,8 @@ pub fn expect_tasks(tab: BrowserTab, known: Model) {
   if tasks.is_empty() { return }
   squares = Set.of(tasks.map(it => it.square)).size
   held = known.comparable(known.in_use())
-  look_only = tasks.filter(it => not known.can_trace([it.before, it.after])).sum(it => it.cells.size)
+  look_only =
+    tasks.filter(it => not known.can_trace([it.before, it.after])).sum(it => it.cells.size)
   var totals = "{tasks.size.with_noun("task", "tasks")} in {squares.with_noun("square", "squares")}, with {model.square_km(held)} of ground."
   if look_only > 0 { totals += " {model.square_km(look_only)} is look only." }
   if held < known.cells.size {

@@ -10,9 +10,7 @@ pub fn edges(cells: [Cell]) -> List<Edge> {
 
   var is_counted = List.filled(grid.cell_count, false)
   for spot, cell in cells {
-    invariant every other in 0..grid.cell_count {
-      is_counted[other] == cells[..spot].has(other)
-    }
+    invariant every other in 0..grid.cell_count { is_counted[other] == cells[..spot].has(other) }
 
     is_counted[cell] = true
   }

@@ -2,12 +2,14 @@
 // that it doesn't depend on how a Survey is put together.
 import time { Date, days_between }
 import ./area { Area }
-import ./coverage { is_comparable, is_seen }
+import ./coverage { is_comparable, is_seen, shows }
+import ./handout { hand_out }
 import ./plan { is_usable, resolve }
 import ./ranking { rank }
 import ./scene { Filters, Listing, Scene, Side }
+import ./squares { SquareSize }
 import ./suggestions { suggest }
-import ./survey { Survey }
+import ./survey { Survey, View }
 
 spec fn is_clear_on(
   side: Side,
@@ -142,4 +144,71 @@ pub proof fn suggested_scenes_are_usable_and_new(
         and not in_use.has(listing.id)
     }
   }
+}
+
+// No volunteer is sent to a cloud, or to a scene that's not in use or is from the wrong side.
+pub proof fn a_task_is_clear_in_both_of_its_scenes(
+  scenes: [Scene],
+  area: Area,
+  event: Date,
+  filters: Filters,
+  plan: [Int],
+  size: SquareSize,
+) {
+  spec found = Survey(scenes, area, event, filters)
+  spec tasks = hand_out(found, area, plan, size)
+  claim every task in tasks { plan.has(task.before.id) and plan.has(task.after.id) }
+  claim every task in tasks { task.before.taken < event < task.after.taken }
+  claim every task in tasks {
+    every spot in task.spots { is_clear_in(task.before, area.cells[spot], scenes) }
+  }
+
+  claim every task in tasks {
+    every spot in task.spots { is_clear_in(task.after, area.cells[spot], scenes) }
+  }
+
+  prove every view in found.before { view.listing.taken < event }
+  prove every view in found.after { view.listing.taken > event }
+  prove every view in found.before { is_cut_from(view, scenes, area) }
+  prove every view in found.after { is_cut_from(view, scenes, area) }
+}
+
+spec fn is_cut_from(view: View, scenes: [Scene], area: Area) -> Bool {
+  every spot, cell in area.cells {
+    not shows(view, spot) or is_clear_in(view.listing, cell, scenes)
+  }
+}
+
+spec fn is_clear_in(listing: Listing, cell: Int, scenes: [Scene]) -> Bool {
+  any scene in scenes { scene.listing == listing and scene.clear.has(cell) }
+}
+
+// Nobody is told just to look at ground that two of the scenes in use would let them trace.
+pub proof fn traceable_ground_is_never_look_only(
+  scenes: [Scene],
+  area: Area,
+  event: Date,
+  filters: Filters,
+  plan: [Int],
+  size: SquareSize,
+  spot: Size,
+) {
+  require spot < area.cells.size
+  require any scene in scenes {
+    scene.listing.judge(event, filters) == :usable(:before)
+      and lets_trace(scene, area.cells[spot], plan)
+  }
+
+  require any scene in scenes {
+    scene.listing.judge(event, filters) == :usable(:after)
+      and lets_trace(scene, area.cells[spot], plan)
+  }
+
+  claim every task in hand_out(Survey(scenes, area, event, filters), area, plan, size) {
+    task.can_trace() or not task.spots.has(spot)
+  }
+
+  spec found = Survey(scenes, area, event, filters)
+  prove handout.lets_trace(handout.used(found.before, plan), spot)
+  prove handout.lets_trace(handout.used(found.after, plan), spot)
 }
