@@ -60,13 +60,9 @@ pub fn hand_out(survey: Survey, area: Area, plan: [Int], size: SquareSize) -> Li
   groups = by_square(survey, area, plan, size)
   for place, spots in groups {
     invariant every spot in 0..survey.spots {
+      is_done = place_of(square_of(area.cells[spot], size)) < place
       tasks.count(task => task.spots.has(spot))
-        == if is_comparable(survey, plan, spot)
-            and place_of(square_of(area.cells[spot], size)) < place {
-              1
-            } else {
-              0
-            }
+        == if is_done and is_comparable(survey, plan, spot) { 1 } else { 0 }
     }
 
     invariant tasks.sum(task => task.spots.size) == groups[..place].sum(group => group.size)
@@ -189,42 +185,52 @@ fn divide(square: Square, spots: [Size], befores: [View], afters: [View]) -> Lis
       takes_its_turn(task, left_after(spots, tasks[..i]), befores, afters)
     }
 
-    prove is_shown(befores, left[0]) and is_shown(afters, left[0])
-    prove every x in befores {
-      every y in afters {
-        if shows(x, left[0]) and shows(y, left[0]) { shown_by(x, y, left) > 0 }
-      }
-    }
-
-    (b, a) = best_pair(left, befores, afters) else panic("some pair shows each comparable spot")
-    (before, after) = (befores[b], afters[a])
-    taken = left.filter(spot => both_show(before, after, spot))
-    task = Task {
-      square,
-      number: tasks.size + 1,
-      before: before.listing,
-      after: after.listing,
-      spots: taken,
-    }
-
-    prove shows_all(befores, task.before, task.spots) and shows_all(afters, task.after, task.spots)
-    prove every x in befores {
-      every y in afters {
-        every spot in left {
-          if shows(x, spot) and shows(y, spot) { shown_by(x, y, left) > 0 }
-        }
-      }
-    }
-
-    prove task.can_trace()
-      or every spot in left { not (lets_trace(befores, spot) and lets_trace(afters, spot)) }
-    prove is_sound(task, befores, afters)
-    prove takes_its_turn(task, left, befores, afters)
-    tasks.push(task)
-    left = left.filter(spot => not both_show(before, after, spot))
+    tasks.push(take_next(square, tasks.size + 1, edit left, befores, afters))
   }
 
   tasks
+}
+
+// Makes the square's next task, and takes its ground out of what's left.
+fn take_next(
+  square: Square,
+  number: Int,
+  edit left: List<Size>,
+  befores: [View],
+  afters: [View],
+) -> Task {
+  proved require left.size > 0 and is_shown(befores, left[0]) and is_shown(afters, left[0])
+  claim result.square == square and result.number == number
+  claim is_sound(result, befores, afters) and takes_its_turn(result, old left, befores, afters)
+  claim every spot in result.spots { (old left).has(spot) }
+  claim left == (old left).filter(spot => not result.spots.has(spot))
+  claim left.size + result.spots.size == (old left).size
+
+  // A pair that shows even one of the spots is in the running.
+  prove every before in befores {
+    every after in afters {
+      every spot in left {
+        if shows(before, spot) and shows(after, spot) { shown_by(before, after, left) > 0 }
+      }
+    }
+  }
+
+  prove every before in befores {
+    every after in afters {
+      if shows(before, left[0]) and shows(after, left[0]) { shown_by(before, after, left) > 0 }
+    }
+  }
+
+  (b, a) = best_pair(left, befores, afters) else panic("some pair shows each comparable spot")
+  (before, after) = (befores[b], afters[a])
+  spots = left.filter(spot => both_show(before, after, spot))
+  task = Task { square, number, before: before.listing, after: after.listing, spots }
+  prove shows_all(befores, task.before, task.spots) and shows_all(afters, task.after, task.spots)
+  prove task.can_trace()
+    or every spot in left { not (lets_trace(befores, spot) and lets_trace(afters, spot)) }
+  prove takes_its_turn(task, left, befores, afters)
+  left = left.filter(spot => not both_show(before, after, spot))
+  task
 }
 
 spec fn left_after(spots: [Size], tasks: [Task]) -> [Size] {
