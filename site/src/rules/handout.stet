@@ -228,6 +228,7 @@ fn take_next(
   prove shows_all(befores, task.before, task.spots) and shows_all(afters, task.after, task.spots)
   prove task.can_trace()
     or every spot in left { not (lets_trace(befores, spot) and lets_trace(afters, spot)) }
+  prove is_sound(task, befores, afters)
   prove takes_its_turn(task, left, befores, afters)
   left = left.filter(spot => not both_show(before, after, spot))
   task
