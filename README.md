@@ -43,6 +43,14 @@ On the page:
 - The address holds the open task. A link to a task that its choices don't give opens with those choices and no task open.
 - "Download the tasks" saves them all, in order, as tasks-DATE.csv, where DATE is the disaster's. Its columns are `task,before,before_taken,after,after_taken,hectares,can_trace,link`.
 
+Where the ticket was silent:
+
+- An open task's ground is inside a wide **violet line**, and the rest is darkened. The hatching and the legend are still those of all the scenes in use.
+- The divider starts in the middle of the task's square, and is back where it was once the task closes. The zoom stops at the map's usual limit, so a 1 km square is about a third of the frame's height.
+- Escape closes a task, as Back does. However it closes, the whole map is shown, unless a corner is being dragged. Opening one sets an unfinished outline aside.
+- On a wide screen, the map stays in view as you scroll down to the tasks. A task that has the keyboard's focus is lit too.
+- On a narrow map, 1 km squares are only named once you zoom in. "Show tasks" isn't kept in the address.
+
 ## Where the brief was silent
 
 - **A scene from the day of the disaster is on neither side,** since it could show the ground in either state.
@@ -75,7 +83,7 @@ These are proved for every catalog, area, date and choice of filters. The files 
 | A cell is comparable if, and only if, it's clear in a chosen scene from before the event and in one from after, both of which pass the filters. | promises.stet, coverage.stet |
 | A scene passes the filters just when it meets the limits on sharpness, age and tracing, and a reason that's given for leaving one out is true of it. While tracing is required, each cell that counts can be traced on both sides. | scene.stet, promises.stet |
 | No cell counts twice. The area lists each cell once, the total is a count of those cells, and a scene that only overlaps what its side already shows adds nothing. Adding a scene never lowers the total. | area.stet, coverage.stet |
-| A cell's edge is listed for the solid line if, and only if, the area has the ground on just one side of it. Drawing those edges, and the dimming, are only tested. | border.stet |
+| A cell's edge is listed for the solid line if, and only if, the area has the ground on just one side of it, and likewise for an open task's line. Drawing those edges, and the dimming, are only tested. | border.stet |
 | Clouds outside the outlined area have no effect on the ranking of pairs or of single scenes, even in a tie. Two catalogs that differ only out there give the same lists, and the same input to the suggestions. | ranking.stet, singles.stet, survey.stet |
 | Each pair's score is the number of the area's cells that are clear in both of its scenes. Every pair that has any is listed, in order of score, then sharpness, then closeness in time. | ranking.stet |
 | Each single scene is ranked once, by the number of the area's cells that are clear in it, with ties in the catalog's order. | singles.stet |
@@ -84,6 +92,10 @@ These are proved for every catalog, area, date and choice of filters. The files 
 | Adding or removing a scene never drops a chosen scene that a filter is shutting out. | plan.stet |
 | A suggestion names one or two scenes that pass the filters, and that are neither in use nor in an earlier suggestion. It gains some ground, and exactly as much as it says. Suggestions come to an end, but only when every hole that's left is hidden in all the usable scenes on one side. | promises.stet, suggestions.stet |
 | There's a tip whenever any setting of the filters, up to 10 m and 180 days, could fill more ground. Each filter that would help by itself gets one. A tip for several filters is the only tip, and no set that would help is preferred to it. A tip changes no filters but its own, and makes exactly as much more ground fillable as it says. | advice.stet |
+| Every comparable cell is in exactly one task, and no other cell is in any. The tasks add up to the number of comparable cells. Making them always ends, and never panics. | handout.stet |
+| No task is empty. All of its ground is in its square, which is of the chosen size, and is clear in both of its scenes. Those are in use, with one from before the event and one from after. | handout.stet, squares.stet, promises.stet |
+| A task is look only just when one of its scenes forbids tracing. Ground that two scenes in use would let you trace is never in such a task. | handout.stet, promises.stet |
+| Given a square's cells and the scenes in use, each task in turn goes to the pair that comes first by the order above, and has all that this pair shows of what's left. Squares are listed row by row, and each one's tasks are numbered from 1. | handout.stet |
 | Moving the scenes round the disaster changes only their dates, each by a multiple of 365 days, to within 182 days of it. None is lost, and each keeps the id that the page finds it by. | world/archive.stet |
 | A share of 1% or more is written rounded down, and as "100%" only if it's all of the area. | views/words.stet |
 
@@ -97,15 +109,19 @@ These are proved for every catalog, area, date and choice of filters. The files 
 - that no pair, and no scene in use, is listed twice
 - that each suggestion gains the most for each scene that it adds, and names no scene that it doesn't need
 - that a tip's words name just its own filters
+- how a square's or a task's name is written, and that a link opens its task
+- when an open task closes
 - which listing is called misleading
 - all that the page shows and does. Page tests compare it with a plain model (site/src/model.tests), which works out the scenes' dates for itself. They read back:
   - the figures and hatched cells, and the pairs on leap days and at both ends of the range of dates
   - the ground inside the solid line as it's drawn, and outside the dimming, for outlines with pieces, with gaps and drawn at random, and during a drag
   - every row of the table, for an area with many ties
   - the scenes in use, their permissions and the download, with chosen scenes shut out for each reason
-  - the pairs, the holes, the suggestions, the scenes in use and the download after each step of two long sessions (site/src/desk.tests)
+  - every task, the totals and the download, on the example and on the whole map with twelve scenes chosen
+  - the squares that are drawn, the ground that's lit or picked out, and the zoom to a square
+  - the pairs, the holes, the suggestions, the scenes in use, the tasks and both downloads after each step of two long sessions (site/src/desk.tests)
 
-Page tests also sample the pictures' pixels, and try drawing, every button in the middle of a drawing, a long tip on a phone, interrupted drags, two fingers, the keys on a zoomed map, undo and links. After every event in any of them, `tested claim`s check that the scenes in use, if there are any, pass the filters and include every chosen scene that does (desk.stet), and that the address opens what the page shows or is about to be written (sharing.stet).
+Page tests also sample the pictures' pixels, and try drawing, every button in the middle of a drawing, a long tip on a phone, interrupted drags, two fingers, the keys on a zoomed map, undo and links. After every event in any of them, `tested claim`s check that the scenes in use, if there are any, pass the filters and include every chosen scene that does, that the tasks add up to the headline's ground (desk.stet), and that the address opens what the page shows or is about to be written (sharing.stet).
 
 ## The code
 
@@ -114,7 +130,7 @@ Page tests also sample the pictures' pixels, and try drawing, every button in th
 | rules/ | The rules and their claims, with no vars or views |
 | world/ | The made-up landscape, weather and scenes |
 | paint/ | The pictures of them, on canvases |
-| desk.stet, outlining.stet, sharing.stet | The state: the open mission, the outline that's being edited, and the address |
+| desk.stet, outlining.stet, sharing.stet | The state: the open mission and task, the outline that's being edited, and the address |
 | views/ | The page's parts, with their styles and page tests |
 
 It uses Stet's look and icons, extra/zoomable, extra/data_table, extra/undo, and the widgets for menus, dialogs, toasts, tooltips and shortcuts. These parts were left out:
@@ -123,3 +139,4 @@ It uses Stet's look and icons, extra/zoomable, extra/data_table, extra/undo, and
 - **widgets/range_slider.** Its two thumbs can cross the middle, and each limit on age has to stay on its own side of the disaster.
 - **widgets/tabs.** The ranking and the suggestions are meant to be seen together.
 - **extra/data_table, for the pairs.** They're a short list of choices in a fixed order, and not a table to sort.
+- **extra/data_table's footer, for the tasks.** Their panel is narrow, so it has just the buttons for paging.

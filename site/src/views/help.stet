@@ -19,6 +19,10 @@ pub view Help(on.close) {
       </li>
       <li><b>"Choose a pair."</b>" Slide the divider across the map to see what changed."</li>
       <li><b>"Fill the holes."</b>" Point at a suggestion to see the ground that it would add."</li>
+      <li>
+        <b>"Hand out the tasks."</b>
+        " Point at one to light its ground, and open it to see just its two scenes, with its ground inside a violet line. Copy its link for a volunteer, or download them all."
+      </li>
     </ol>
     <h3>"What counts"</h3>
     <ul>
@@ -32,6 +36,18 @@ pub view Help(on.close) {
       <li>"Clouds outside the outlined area make no difference to the ranking."</li>
       <li>
         "A scene from the day of the disaster isn't used, since it could be from either side."
+      </li>
+    </ul>
+    <h3>"How tasks are made"</h3>
+    <ul>
+      <li>
+        "The map is cut into squares of 1, 2 or 4 km, lettered from the west and numbered from the north. “Show tasks” draws those that have any."
+      </li>
+      <li>
+        "In each square, the pair of scenes in use that shows the most cells takes them as a task, such as H3-1. The pair that shows the most of the rest makes H3-2, and so on, until each cell that counts is in one task."
+      </li>
+      <li>
+        "Pairs that can be traced go first. A task is “Look only” if one of its scenes can't be traced."
       </li>
     </ul>
     <p class="muted">
