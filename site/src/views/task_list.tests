@@ -179,3 +179,14 @@ test "the download has every task in order, each with a whole address that opens
   all = downloaded_tasks(tab, "tasks-2026-09-14.csv")
   expect (all.size, all[0][0], all[250][0], hectares(all)) == (251, "D1-1", "P16-1", 18856)
 }
+
+test "on a small phone, the buttons for a long list's pages stay on one line" {
+  set_time_limit(2m)
+  asked = Mission { ..model.opening(), corners: mission.whole_map, square_size: :one_km }
+  tab = open_tab("/#{link.write(asked, task: "L10-1")}")
+  tab.resize(320, 740)
+  previous = tab.bounding_box(css("#tasks [aria-label='Previous page']"))
+  expect tab.bounding_box(css("#tasks [aria-label='Next page']")).y == previous.y
+  expect not tab.is_disabled(css("#tasks [aria-label='Previous page']"))
+  expect not tab.overflows_horizontally(css("#tasks"))
+}
