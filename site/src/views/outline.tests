@@ -216,6 +216,14 @@ fn enabled_buttons(tab: BrowserTab) -> List<Text> {
   })
 }
 
+// The scenes and the tasks each have buttons for their pages, with the same labels.
+fn turn_both_lists(tab: BrowserTab, label: Str) {
+  buttons = [css(".catalog [aria-label='{label}']"), css("#tasks [aria-label='{label}']")]
+  for button in buttons {
+    if not tab.is_disabled(button) { tab.click(button) }
+  }
+}
+
 fn expect_draft(tab: BrowserTab, line: Text?) {
   if tab.is_visible("Keep drawing") { tab.click("Keep drawing") }
   expect tab.attribute(css(".draft .line"), "d") == line
@@ -234,7 +242,7 @@ test "only the controls that are meant to can take corners from an unfinished ou
   // Going up the page leaves "New landscape", which renames most of the others, until late.
   for label in enabled_buttons(tab).reversed() {
     if meant_to.has(label) or not enabled_buttons(tab).has(label) { continue }
-    tab.click(label)
+    if tab.count(label) == 1 { tab.click(label) } else { turn_both_lists(tab, label) }
     if label == "Places" { tab.press("escape") }
     if label == "How it works" { tab.click("Close") }
     tab.hover(css("h1"))
