@@ -9,15 +9,40 @@ It's a web page with no server, written in Stet. Stet's pages are experimental, 
     stet prove
     stet release        # writes the site to site/dist
 
+## A question for the owner
+
+**Should the part of a village that's outside the outline count?** The ticket for "Villages first" gives a village every cell within its radius, but the brief says that clouds outside the outlined area have no effect on the ranking. Where the outline cuts through a village, both can't hold. The brief's rule is kept: only the village's cells inside the area count, for the order and for the share. So "Villages 100%" then means all of the part that's inside. To count the whole village, outline all of it.
+
 ## Using it
 
 1. **Outline an area.** Draw one, drag the corners of the one that's there, or choose a place. With a keyboard, Tab to a corner: the arrows move it, Enter adds another, and Delete removes it. The **solid yellow line** goes round the outlined area, which is just the ground that's counted, and the rest is dimmed. Clouds outside the outlined area make no difference. The **thin dashed line** between your corners is a guide, which chooses the cells.
 2. **Enter the date of the disaster,** and filter the scenes by sharpness, age and permission to trace.
-3. **Choose a pair.** Slide the divider across the map to compare before with after. Holes are hatched in the color of the side that hides them.
+3. **Choose a pair.** Turn on "Villages first" if it's the houses that you need to see. Slide the divider across the map to compare before with after. Holes are hatched in the color of the side that hides them.
 4. **Fill the holes** with the suggested scenes. If some can't be filled, the page names each filter that would help by itself, or else several that would together.
 5. **Hand out the tasks.** Each is some ground in one square, with the two scenes to open for it. Point at one to light its ground, open it to see it on the map, or download them all, each with its link.
 
 Click a scene in the timeline or the table to see it by itself. Changes can be undone, the address keeps your work as a link, and the scenes in use can be downloaded as CSV.
+
+## Villages first
+
+**Your villages** are those whose center lies in a cell of your area. A village's ground is the area's cells whose centers are within its radius. A pair's village ground is as much of your villages' ground as is clear in both of its scenes.
+
+- Each of the best pairs says what share of your villages' ground that is, as in "Villages 84%", whether the switch is on or off. It's rounded like the other shares. Several villages have one share, of all their cells together. With no village, no share is shown.
+- With "Villages first" on, the pairs with the most village ground come first. Ties keep the usual order: the most ground, then the sharper, then the closer in time.
+- The first pair is still the best pair, so it's in use when you've chosen no scenes, or none of yours passes the filters. The headline, the suggestions and the tasks follow from the scenes in use. The switch has no say in a stand-in, or in the table of single scenes.
+- The switch is off at first, and in older links. It can be undone, is kept in the address and in the tasks' links, and survives a new outline or landscape.
+
+These must always hold:
+
+- With the switch on or off, the same pairs are listed, each with the same figures.
+- With the switch off, or with no village of yours, the pairs are in the usual order.
+- The switch never drops a scene that you chose.
+- Clouds outside the outlined area have no effect on the ranking, even if they're over one of your villages.
+
+Where the ticket was silent:
+
+- The switch stays in the panel, and can be turned, when there's no village or no pair.
+- Like any change that can be undone, turning it closes an open task.
 
 ## Mapping tasks
 
