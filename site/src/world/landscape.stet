@@ -1,8 +1,11 @@
 // A made-up river valley, which is always the same for a given seed.
+import bitset { BitSet }
 import math { tau }
 import random { Rng }
 import vectors { vec2 }
 import extra/perlin { Noise }
+import ../rules/grid { Point }
+import ../rules/villages { Footprint }
 import ./geometry { Position, between, distance_to, heading, partway }
 import ./raster { Raster }
 
@@ -10,6 +13,19 @@ pub const last_seed = 999_999
 pub type Seed = Int where 1 <= it <= last_seed
 
 pub data Village { name: Text, position: Position, radius: F64 }
+
+// A village covers the cells whose centers are within its radius.
+pub fn Village.footprint(self) -> Footprint {
+  var cells = BitSet.new()
+  for cell in 0..grid.cell_count {
+    middle = grid.center(cell)
+    if (vec2(F64(middle.x), F64(middle.y)) - @position).length() <= @radius { cells.add(cell) }
+  }
+
+  // Rounding up could carry the center over into the next cell.
+  center = grid.cell_at(grid.nearest_point(@position.x.floor(), @position.y.floor()))
+  Footprint { center, cells }
+}
 
 pub data Landscape {
   seed: Seed,
@@ -144,4 +160,15 @@ test "every landscape has six villages with their own names, all on the map" {
     expect Set.of(villages.map(village => village.name)).size == 6
     expect villages.all(it => 50.0 < it.position.x < 1150.0 and 50.0 < it.position.y < 750.0)
   }
+}
+
+test "a village covers the cells whose centers are within its radius, or just on it" {
+  found = Village { name: "Tiny", position: vec2(15.0, 15.0), radius: 10.0 }.footprint()
+  expect found.center == 121 and found.cells.list() == [1, 120, 121, 122, 241]
+  expect villages_of(38).map(it => it.footprint().cells.count()) == [24, 40, 36, 37, 35, 23]
+}
+
+test "a center that's nearly in the next cell is still in its own" {
+  expect Village { name: "Edge", position: vec2(19.9, 19.9), radius: 30.0 }.footprint().center
+    == 121
 }
