@@ -15,6 +15,7 @@ import ./rules/singles
 import ./rules/squares { SquareSize }
 import ./rules/suggestions
 import ./rules/survey { Survey }
+import ./rules/villages
 import ./world/archive { Archive }
 import ./world/landscape { Landscape, Seed }
 
@@ -56,6 +57,9 @@ pub live scenes = @catalog.scenes_around(@event)
 pub live region = Area(@corners)
 pub live views = Survey(@scenes, @region, @event, @filters)
 
+live footprints = @valley.villages.map(village => village.footprint())
+pub live village_spots = villages.spots_in(@region, @footprints)
+
 live clear_cells = singles.count_clear(@scenes, @region)
 pub live ranked_ids = singles.rank(@clear_cells)
 
@@ -64,7 +68,7 @@ pub live listed = @scenes.map(it => {
   Entry(it, @catalog.captures[id], @clear_cells[id], @event, @filters)
 })
 
-pub live pairs = ranking.rank(@views)
+pub live pairs = ranking.rank(@views, @village_spots)
 
 // The ids of the scenes in use. On each side, the first is from the chosen pair, or stands in.
 pub live in_use = plan.resolve(@views, @picks, @pairs.first(), @event)

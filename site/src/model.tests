@@ -1,15 +1,17 @@
 // A slow, plain version of the page's sums, for its tests to compare with. It takes the generated
-// year of scenes and the outline's cells as given, and shares no other code with the program.
+// villages and year of scenes, and the outline's cells, as given, and shares no other code with the
+// program.
 import time { Date }
 import ./mission { Mission }
 import ./rules/area { Area }
 import ./rules/scene { Scene }
 import ./world/archive { Archive }
-import ./world/landscape { Landscape }
+import ./world/landscape { Landscape, Village }
 
 pub data Model {
   asked: Mission,
   cells: List<Int>,
+  village_cells: List<Int>,
   scenes: List<Scene>,
   covered: List<Int>,
   before: List<Int>,
@@ -42,14 +44,33 @@ pub fn from_archive(passes: Archive, asked: Mission) -> Model {
     if 1 <= days <= asked.filters.max_days_after { after.push(id) }
   }
 
+  cells = Area(asked.corners).cells.map(cell => Int(cell))
   Model {
     asked,
     covered: passes.captures.map(it => it.covered),
-    cells: Area(asked.corners).cells.map(cell => Int(cell)),
+    village_cells: village_ground(landscape.villages_of(asked.seed), cells),
+    cells,
     scenes,
     before,
     after,
   }
+}
+
+// Only the area's own cells count, even of a village that reaches beyond it.
+fn village_ground(villages: [Village], cells: [Int]) -> List<Int> {
+  mine = villages.filter(it => cells.any(cell => {
+    (east, south) = from_middle(cell, it)
+    -5.0 <= east < 5.0 and -5.0 <= south < 5.0
+  }))
+
+  cells.filter(cell => mine.any(it => {
+    (east, south) = from_middle(cell, it)
+    east * east + south * south <= it.radius * it.radius
+  }))
+}
+
+fn from_middle(cell: Int, village: Village) -> (F64, F64) {
+  (village.position.x - F64(cell % 120 * 10 + 5), village.position.y - F64(cell / 120 * 10 + 5))
 }
 
 // Tries every repeat of a pass, from well before the year 2000 to well after 2099.
@@ -232,8 +253,16 @@ fn Model.shown_in_both(self, ids: [Int], cells: [Int]) -> List<Int> {
   cells.filter(cell => ids.all(id => @scenes[id].clear.has(cell)))
 }
 
-pub fn Model.percent(self, cells: Int) -> Text {
-  if 0 < cells * 100 < @cells.size { "<1%" } else { "{cells * 100 / @cells.size}%" }
+pub fn Model.percent(self, cells: Int) -> Text { share(cells, @cells.size) }
+
+// As in "Villages 84%".
+pub fn Model.village_share(self, pair: [Int]) -> Text? {
+  if @village_cells.is_empty() { return none }
+  "Villages {share(@shown_in_both(pair, @village_cells).size, @village_cells.size)}"
+}
+
+fn share(part: Int, whole: Int) -> Text {
+  if 0 < part * 100 < whole { "<1%" } else { "{part * 100 / whole}%" }
 }
 
 pub fn square_km(cells: Int) -> Text { "{(F64(cells) * 0.2 * 0.2).to_fixed(2)} km²" }

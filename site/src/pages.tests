@@ -15,6 +15,7 @@ pub fn expect_pairs(tab: BrowserTab, known: Model) {
   expect tab.texts(css(".pair .scene-line")) == best.flat_map(ids => ids.map(id => known.line(id)))
   expect tab.texts(css(".score b")) == best.map(ids => known.percent(known.comparable(ids)))
   expect tab.texts(css(".score small")) == best.map(ids => model.square_km(known.comparable(ids)))
+  expect tab.texts(css(".village-share")) == best.filter_map(ids => known.village_share(ids))
 }
 
 // As in "85%, 30.68 km² of 35.84 km²".

@@ -308,7 +308,9 @@ fn best_pair(left: [Size], befores: [View], afters: [View]) -> (Size, Size)? {
 
       cells = left.count(spot => both_show(before, after, spot))
       if cells == 0 { continue }
-      pair = Pair { before: before.listing, after: after.listing, cells }
+
+      // Villages have no say in which pair takes a task.
+      pair = Pair { before: before.listing, after: after.listing, cells, village_cells: 0 }
       turn = (
         not allow_tracing(pair.before, pair.after),
         -cells,

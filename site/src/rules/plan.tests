@@ -6,7 +6,7 @@ fn resolved(picks: [Int]) -> List<Int> {
     sketch(1, -5, ".."), sketch(2, -6, ".#"), sketch(3, 5, ".."), sketch(4, 6, "#."),
     sketch(5, 31, ".."),
   ])
-  resolve(found, picks, ranking.rank(found).first(), event)
+  resolve(found, picks, ranking.rank(found, []).first(), event)
 }
 
 test "picks are kept while they have a usable scene on each side" {
@@ -26,7 +26,7 @@ test "picks on just one side stay in use, and a scene stands in on the other" {
 
 fn used_of(scenes: [Scene], picks: [Int]) -> List<Int> {
   found = survey_of(5, scenes)
-  resolve(found, picks, ranking.rank(found).first(), event)
+  resolve(found, picks, ranking.rank(found, []).first(), event)
 }
 
 test "a stand-in is judged with all the usable picks together, and not by itself" {

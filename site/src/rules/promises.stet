@@ -10,6 +10,7 @@ import ./scene { Filters, Listing, Scene, Side }
 import ./squares { SquareSize }
 import ./suggestions { suggest }
 import ./survey { Survey, View }
+import ./villages { Footprint, spots_in }
 
 spec fn is_clear_on(
   side: Side,
@@ -96,11 +97,12 @@ pub proof fn scenes_in_use_pass_the_filters(
   event: Date,
   filters: Filters,
   picks: [Int],
+  villages: [Footprint],
 ) {
   require are_numbered(scenes)
 
   spec found = Survey(scenes, area, event, filters)
-  claim every id in resolve(found, picks, rank(found).first(), event) {
+  claim every id in resolve(found, picks, rank(found, spots_in(area, villages)).first(), event) {
     0 <= id < scenes.size and passes(scenes[id].listing, event, filters)
   }
 
@@ -118,9 +120,10 @@ pub proof fn chosen_scenes_stay_in_use(
   event: Date,
   filters: Filters,
   picks: [Int],
+  villages: [Footprint],
 ) {
   spec found = Survey(scenes, area, event, filters)
-  spec in_use = resolve(found, picks, rank(found).first(), event)
+  spec in_use = resolve(found, picks, rank(found, spots_in(area, villages)).first(), event)
   claim in_use.is_empty() or every scene in scenes {
     if picks.has(scene.listing.id) and passes(scene.listing, event, filters) {
       in_use.has(scene.listing.id)

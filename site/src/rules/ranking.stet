@@ -3,40 +3,53 @@ import time { Date }
 import ./area { Area }
 import ./scene { Filters, Listing, Scene }
 import ./survey { Survey, View, agree_inside, clouds_outside_are_left_out }
+import ./villages { Footprint, spots_in }
 
-pub data Pair { before: Listing, after: Listing, cells: Int }
+pub data Pair {
+  before: Listing,
+  after: Listing,
+  // How many of the area's cells are clear in both, and how many of those are in its villages.
+  cells: Int,
+  village_cells: Int,
+}
 
 // A pair is only as sharp as its coarser scene.
 pub fn Pair.pixel_cm(self) -> Int { max(@before.pixel_cm, @after.pixel_cm) }
 
 pub fn Pair.days_apart(self) -> Int { @after.days_from(@before.taken) }
 
-fn pair_of(before: View, after: View) -> Pair {
+fn pair_of(before: View, after: View, village_spots: [Size]) -> Pair {
   require before.is_clear_at.size == after.is_clear_at.size
+  require every spot in village_spots { spot < before.is_clear_at.size }
   claim result.before == before.listing and result.after == after.listing
   claim result.cells == range_list(0, before.is_clear_at.size)
     .count(spot => before.is_clear_at[spot] and after.is_clear_at[spot])
+  claim result.village_cells
+    == village_spots.count(spot => before.is_clear_at[spot] and after.is_clear_at[spot])
 
   var cells = 0
   for spot in 0..before.is_clear_at.size {
     if before.is_clear_at[spot] and after.is_clear_at[spot] { cells += 1 }
   }
 
-  Pair { before: before.listing, after: after.listing, cells }
+  village_cells = village_spots.count(spot => before.is_clear_at[spot] and after.is_clear_at[spot])
+  Pair { before: before.listing, after: after.listing, cells, village_cells }
 }
 
 // Every pair that shows some ground in both scenes, with the most ground first. A tie goes to the
 // sharper pair, and then to the one whose scenes are closer in time.
-pub fn rank(survey: Survey) -> List<Pair> {
+pub fn rank(survey: Survey, village_spots: [Size]) -> List<Pair> {
+  require every spot in village_spots { spot < survey.spots }
   claim every pair in result {
     0 < pair.cells <= survey.spots and any before in survey.before {
-      any after in survey.after { pair == pair_of(before, after) }
+      any after in survey.after { pair == pair_of(before, after, village_spots) }
     }
   }
 
   claim every before in survey.before {
     every after in survey.after {
-      pair_of(before, after).cells == 0 or result.has(pair_of(before, after))
+      pair_of(before, after, village_spots).cells == 0
+        or result.has(pair_of(before, after, village_spots))
     }
   }
 
@@ -51,7 +64,7 @@ pub fn rank(survey: Survey) -> List<Pair> {
   var pairs = List<Pair>()
   for before in survey.before {
     for after in survey.after {
-      pair = pair_of(before, after)
+      pair = pair_of(before, after, village_spots)
       if pair.cells > 0 { pairs.push(pair) }
     }
   }
@@ -74,9 +87,11 @@ pub proof fn clouds_outside_never_move_a_pair(
   area: Area,
   event: Date,
   filters: Filters,
+  villages: [Footprint],
 ) {
   require agree_inside(scenes, others, area)
-  claim rank(Survey(scenes, area, event, filters)) == rank(Survey(others, area, event, filters))
+  claim rank(Survey(scenes, area, event, filters), spots_in(area, villages))
+    == rank(Survey(others, area, event, filters), spots_in(area, villages))
 
   clouds_outside_are_left_out(scenes, others, area, event, filters)
 }

@@ -72,7 +72,7 @@ test "the best pair and the steps from it agree with a plain model" (skies: List
   }))
 
   most = ids.flat_map(a => ids.map(b => model_count(skies, [a, b]))).max() else 0
-  pair = ranking.rank(found).first() else {
+  pair = ranking.rank(found, []).first() else {
     expect most == 0
     return
   }

@@ -3,6 +3,7 @@
 .pair[aria-pressed="true"] { border-color: var(--clear); background: color-mix(in srgb, var(--clear) 10%, transparent) }
 .place { min-width: 14px; color: var(--muted-foreground); text-align: center }
 .scenes { flex: 1; min-width: 0 }
+.scenes .village-share { display: block; padding-inline-start: 14px; color: var(--foreground) }
 .score { display: grid; justify-items: end; line-height: 1.2; white-space: nowrap }
 .score b { font-size: 18px }
 footer { display: flex; justify-content: space-between; margin-top: 6px; font-size: 13px }

@@ -61,6 +61,11 @@ view PairRow(place: Int, pair: Pair) {
       <span class="scenes">
         <SceneLine listing={pair.before}/>
         <SceneLine listing={pair.after}/>
+        if not desk.village_spots.is_empty() {
+          <small class="village-share">
+            "Villages {words.percent(pair.village_cells, desk.village_spots.size)}"
+          </small>
+        }
       </span>
       <span class="score">
         <b>{words.percent(pair.cells, desk.views.spots)}</b>
