@@ -49,6 +49,7 @@ pub live corners = @current.corners
 pub live event = @current.event
 pub live filters = @current.filters
 pub live square_size = @current.square_size
+pub live villages_first = @current.villages_first
 live picks = @current.picks
 
 pub live valley = Landscape(@seed)
@@ -68,7 +69,7 @@ pub live listed = @scenes.map(it => {
   Entry(it, @catalog.captures[id], @clear_cells[id], @event, @filters)
 })
 
-pub live pairs = ranking.rank(@views, @village_spots)
+pub live pairs = ranking.best_first(@views, @village_spots, @villages_first)
 
 // The ids of the scenes in use. On each side, the first is from the chosen pair, or stands in.
 pub live in_use = plan.resolve(@views, @picks, @pairs.first(), @event)
@@ -112,6 +113,11 @@ pub fn set_square_size(size: SquareSize) {
   settle()
 }
 
+pub fn set_villages_first(is_on: Bool) {
+  change_to(Mission { ..@current, villages_first: is_on })
+  settle()
+}
+
 pub fn pick(ids: [Int]) {
   change_to(Mission { ..@current, picks: ids })
   @subject = :comparison
@@ -147,10 +153,10 @@ pub fn open(opened: Mission) {
   settle()
 }
 
-// The date, the filters and the size of the squares stay as they are.
+// The date, the filters, the size of the squares and whether villages come first stay as they are.
 pub fn move_to_new_landscape() {
   fresh = mission.example(Seed(1 + Random.below(landscape.last_seed)))
-  open(Mission { ..fresh, event: @event, filters: @filters, square_size: @square_size })
+  open(Mission { ..fresh, event: @event, filters: @filters, square_size: @square_size, villages_first: @villages_first })
 }
 
 // Ends a gesture, all of whose changes become one step to undo.

@@ -24,7 +24,13 @@ pub fn read(fragment: Str) -> Mission? {
 }
 
 test "a link reads back as the mission that it was written from" {
-  shared = Mission { ..mission.example(7), picks: [3, 70], square_size: :four_km }
+  shared = Mission {
+    ..mission.example(7),
+    picks: [3, 70],
+    square_size: :four_km,
+    villages_first: true,
+  }
+
   expect read(write(shared)) == shared and task_in(write(shared)) is none
   with_task = write(shared, task: "D3-4")
   expect read(with_task) == shared and task_in(with_task) == "D3-4"
@@ -33,6 +39,11 @@ test "a link reads back as the mission that it was written from" {
 test "a link from before there were squares opens at 2 km" {
   older = "eyJzZWVkIjozOCwiY29ybmVycyI6W3sieCI6NDkwLCJ5IjoyNzJ9LHsieCI6NjI1LCJ5IjoxNzd9LHsieCI6ODI1LCJ5IjoxOTd9LHsieCI6OTEwLCJ5IjozMzd9LHsieCI6NzkwLCJ5Ijo0NzJ9LHsieCI6NTU1LCJ5Ijo0NDd9XSwiZXZlbnQiOiIyMDI2LTA5LTE0IiwiZmlsdGVycyI6eyJtYXhfcGl4ZWxfY20iOjMwMCwibWF4X2RheXNfYmVmb3JlIjo2MCwibWF4X2RheXNfYWZ0ZXIiOjMwLCJtdXN0X2FsbG93X3RyYWNpbmciOnRydWV9LCJwaWNrcyI6WzU2LDczLDc1XX0"
   expect read(older) == Mission { ..mission.example(38), picks: [56, 73, 75], square_size: :two_km }
+}
+
+test "a link from before villages could come first opens with that off" {
+  older = "eyJzZWVkIjozOCwiY29ybmVycyI6W3sieCI6NDkwLCJ5IjoyNzJ9LHsieCI6NjI1LCJ5IjoxNzd9LHsieCI6ODI1LCJ5IjoxOTd9LHsieCI6OTEwLCJ5IjozMzd9LHsieCI6NzkwLCJ5Ijo0NzJ9LHsieCI6NTU1LCJ5Ijo0NDd9XSwiZXZlbnQiOiIyMDI2LTA5LTE0IiwiZmlsdGVycyI6eyJtYXhfcGl4ZWxfY20iOjMwMCwibWF4X2RheXNfYmVmb3JlIjo2MCwibWF4X2RheXNfYWZ0ZXIiOjMwLCJtdXN0X2FsbG93X3RyYWNpbmciOnRydWV9LCJwaWNrcyI6W10sInNxdWFyZV9zaXplIjoidHdvX2ttIn0"
+  expect read(older) == Mission { ..mission.example(38), villages_first: false }
 }
 
 test "a damaged or doctored link is refused" {

@@ -19,6 +19,7 @@ pub data Mission {
   // The ids of the scenes that were chosen by hand. With none, the best pair is used.
   picks: List<Int> = [],
   square_size: SquareSize = :two_km,
+  villages_first: Bool = false,
 }
 
 pub Mission is Json

@@ -175,7 +175,8 @@ pub fn Model.pairs(self) -> List<List<Int>> {
 
   found.filter(ids => @comparable(ids) > 0).sorted_by(ids => {
     (a, b) = (@scenes[ids[0]].listing, @scenes[ids[1]].listing)
-    (-@comparable(ids), max(a.pixel_cm, b.pixel_cm), time.days_between(a.taken, b.taken))
+    houses = if @asked.villages_first { @shown_in_both(ids, @village_cells).size } else { 0 }
+    (-houses, -@comparable(ids), max(a.pixel_cm, b.pixel_cm), time.days_between(a.taken, b.taken))
   })
 }
 

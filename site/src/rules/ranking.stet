@@ -73,6 +73,17 @@ pub fn rank(survey: Survey, village_spots: [Size]) -> List<Pair> {
   pairs
 }
 
+// The pairs as they're offered, so the first is the best.
+pub fn best_first(survey: Survey, village_spots: [Size], villages_first: Bool) -> List<Pair> {
+  require every spot in village_spots { spot < survey.spots }
+
+  var pairs = rank(survey, village_spots)
+
+  // Sorts are stable, so ties stay as they were ranked.
+  if villages_first { pairs.sort_by(pair => -pair.village_cells) }
+  pairs
+}
+
 spec fn standing(pair: Pair) -> (Int, Int, Int) {
   (
     -pair.cells,
