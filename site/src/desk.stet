@@ -156,7 +156,13 @@ pub fn open(opened: Mission) {
 // The date, the filters, the size of the squares and whether villages come first stay as they are.
 pub fn move_to_new_landscape() {
   fresh = mission.example(Seed(1 + Random.below(landscape.last_seed)))
-  open(Mission { ..fresh, event: @event, filters: @filters, square_size: @square_size, villages_first: @villages_first })
+  open(Mission {
+    ..fresh,
+    event: @event,
+    filters: @filters,
+    square_size: @square_size,
+    villages_first: @villages_first,
+  })
 }
 
 // Ends a gesture, all of whose changes become one step to undo.

@@ -7,7 +7,16 @@ import ./pages { expect_coverage, expect_in_use, expect_pairs, expect_tasks, ids
 
 with test_tabs
 
-type Move = choose_pair | take_step | remove | sharpness | days_before | days_after | tracing | date
+type Move =
+  | choose_pair
+  | take_step
+  | remove
+  | sharpness
+  | days_before
+  | days_after
+  | tracing
+  | date
+  | villages
 
 // Makes the move on the page, and gives the mission that should result.
 fn make(move: Move, tab: BrowserTab, known: Model, edit rng: Rng) -> Mission {
@@ -53,6 +62,10 @@ fn make(move: Move, tab: BrowserTab, known: Model, edit rng: Rng) -> Mission {
     :date => {
       asked.event = asked.event.plus_days(rng.below(21) - 10) else panic("that's near the opening")
       tab.type("Date of the disaster", "{asked.event}")
+    }
+    :villages => {
+      tab.click("Villages first")
+      asked.villages_first = not asked.villages_first
     }
   }
 

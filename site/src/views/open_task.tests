@@ -88,6 +88,7 @@ type Closer =
   | days
   | date
   | tracing
+  | villages
   | size
   | step
   | pair
@@ -107,6 +108,7 @@ test "a task closes on drawing, on looking at a scene, and on any change, and st
     :days => tab.type("Days after", "31")
     :date => tab.type("Date of the disaster", "2026-09-13")
     :tracing => tab.click("Tracing allowed")
+    :villages => tab.click("Villages first")
     :size => tab.type("Square size", "1 km")
     :step => tab.click("Add")
     :pair => tab.click(css(".pairs li:first-child button"))

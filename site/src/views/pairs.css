@@ -1,4 +1,4 @@
-.villages-first { width: fit-content; gap: 8px; align-items: center; margin: 0 0 8px; font-size: 13px; font-weight: 400 }
+.villages-first { width: fit-content; gap: 8px; margin: -4px 0 2px; padding-block: 6px; font-size: 13px; font-weight: 400 }
 .pair { display: flex; align-items: center; gap: 10px; width: calc(100% + 12px); max-width: none; margin-inline: -6px; padding: 5px 8px; border: 1px solid transparent; border-radius: 8px; text-align: start }
 .pair:hover { background: var(--muted) }
 .pair[aria-pressed="true"] { border-color: var(--clear); background: color-mix(in srgb, var(--clear) 10%, transparent) }

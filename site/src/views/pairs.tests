@@ -1,9 +1,10 @@
-import test_tabs { BrowserTab, css, open_tab, wait }
+import test_tabs { BrowserTab, css, open_blank_tab, open_tab, wait }
 import ../link
 import ../mission { Mission }
 import ../model { Model }
-import ../pages { expect_pairs, headline, task_totals }
+import ../pages { downloaded_tasks, expect_pairs, headline, ids_named, task_bar, task_totals }
 import ../rules/grid { Point }
+import ../world/landscape
 
 with test_tabs
 
@@ -118,4 +119,95 @@ test "the switch survives a new outline, a new landscape and a reload" {
   tab.reload()
   expect tab.is_checked("Villages first")
   expect_pairs(tab, Model(link.read(tab.address().cut('#').1 else "") else panic("that's no link")))
+}
+
+fn open_aloda_with(chosen: [Str]) -> BrowserTab {
+  known = Model(model.opening())
+  corners = mission.outline_round(landscape.villages_of(mission.first_seed)[4])
+  asked = Mission { ..known.asked, corners, picks: chosen.map(name => known.id_of(name)) }
+  open_tab("/#{link.write(asked)}")
+}
+
+test "the first pair takes over while no chosen scene passes, and the choices come back" {
+  set_time_limit(2m)
+  tab = open_aloda_with(["Tern 156", "Heron 179"])
+  expect names_in_use(tab) == ["Plover 157", "Heron 176"]
+  tab.click("Villages first")
+  expect names_in_use(tab) == ["Plover 157", "Heron 177"]
+  tab.click("Tracing allowed")
+  expect names_in_use(tab) == ["Tern 156", "Heron 179"]
+}
+
+test "the switch changes neither a stand-in nor the table of scenes" {
+  set_time_limit(2m)
+  tab = open_aloda_with(["Plover 157"])
+  rows = tab.texts(css(".catalog tbody tr"))
+  tab.click("Villages first")
+  expect pair_rows(tab)[0].starts_with("Plover 157, Heron 177, ")
+  expect names_in_use(tab) == ["Plover 157", "Heron 176"]
+  expect not rows.is_empty() and tab.texts(css(".catalog tbody tr")) == rows
+}
+
+fn every_pair(tab: BrowserTab) -> List<Text> {
+  more = "Show more of the 77 pairs"
+  while tab.is_visible(more) { tab.click(more) }
+  tab.texts(css(".pair :is(.scenes, .score)")).chunks(2).map(parts => parts.join(" "))
+}
+
+test "with the switch on or off, the same pairs are listed, with the same figures" {
+  set_time_limit(2m)
+  tab = open_tab("/")
+  usual = every_pair(tab)
+  tab.click("Villages first")
+  expect usual.size == 77 and every_pair(tab) != usual
+  expect every_pair(tab).sorted() == usual.sorted()
+  known = Model(Mission { ..model.opening(), villages_first: true })
+  expect ids_named(tab, known, ".pair") == known.pairs().flat_map(ids => ids)
+}
+
+test "a task's link opens it on the same scenes, with the switch on" {
+  set_time_limit(2m)
+  tab = open_tab("/")
+  tab.click("Villages first")
+  go_to(tab, "Around Dundale")
+  rows = downloaded_tasks(tab, "tasks-2026-09-14.csv")
+  expect rows.map(row => "{row[1]}, {row[3]}") == List.filled(9, Text("Plover 157, Heron 177"))
+  fragment = rows[0][7].cut('#').1 else panic("that's no link")
+  other = open_tab("/#{fragment}", browser: "volunteer")
+  expect other.is_checked("Villages first") and task_bar(other).starts_with("{rows[0][0]}, ")
+  expect other.texts(css(".task-bar .scene-line b")) == ["Plover 157", "Heron 177"]
+}
+
+// The page wrote this for "Around Aloda" before it had the switch.
+const older_link = "/#eyJzZWVkIjozOCwiY29ybmVycyI6W3sieCI6NjgzLCJ5Ijo0NTd9LHsieCI6ODE4LCJ5IjozNjJ9LHsieCI6MTAxOCwieSI6MzgyfSx7IngiOjExMDMsInkiOjUyMn0seyJ4Ijo5ODMsInkiOjY1N30seyJ4Ijo3NDgsInkiOjYzMn1dLCJldmVudCI6IjIwMjYtMDktMTQiLCJmaWx0ZXJzIjp7Im1heF9waXhlbF9jbSI6MzAwLCJtYXhfZGF5c19iZWZvcmUiOjYwLCJtYXhfZGF5c19hZnRlciI6MzAsIm11c3RfYWxsb3dfdHJhY2luZyI6dHJ1ZX0sInBpY2tzIjpbXSwic3F1YXJlX3NpemUiOiJ0d29fa20ifQ"
+
+test "an older link turns the switch off, and has the scenes that it had" {
+  set_time_limit(2m)
+  tab = open_tab("/")
+  tab.click("Villages first")
+  tab.visit(older_link)
+  expect not tab.is_checked("Villages first")
+  expect names_in_use(tab) == ["Plover 157", "Heron 176"] and headline(tab).starts_with("52%")
+}
+
+test "the switch works by the keys, and keeps the focus" {
+  set_time_limit(2m)
+  tab = open_tab(older_link)
+  tab.press_in(css(".pairs li:first-child button"), "shift+tab")
+  tab.press("space")
+  expect tab.is_focused("Villages first") and headline(tab).starts_with("44%")
+  tab.press("ctrl+z")
+  expect not tab.is_checked("Villages first") and headline(tab).starts_with("52%")
+}
+
+test "the switch works on a phone, where the shares fit" {
+  set_time_limit(2m)
+  tab = open_blank_tab()
+  tab.add_touch_screen()
+  tab.resize(360, 740)
+  tab.visit(older_link)
+  tab.tap("Villages first")
+  expect shares(tab)[0] == "Villages 100%" and headline(tab).starts_with("44%")
+  expect tab.bounding_box(css(".villages-first")).height >= 24.0
+  expect not tab.overflows_horizontally(css("html"))
 }
