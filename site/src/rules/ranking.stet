@@ -20,7 +20,7 @@ pub fn Pair.days_apart(self) -> Int { @after.days_from(@before.taken) }
 
 fn pair_of(before: View, after: View, village_spots: [Size]) -> Pair {
   require before.is_clear_at.size == after.is_clear_at.size
-  require every spot in village_spots { spot < before.is_clear_at.size }
+  proved require every spot in village_spots { spot < before.is_clear_at.size }
   claim result.before == before.listing and result.after == after.listing
   claim result.cells == range_list(0, before.is_clear_at.size)
     .count(spot => before.is_clear_at[spot] and after.is_clear_at[spot])

@@ -21,10 +21,14 @@ pub fn spots_in(area: Area, villages: [Footprint]) -> List<Size> {
     every earlier in 0..later { result[earlier] < result[later] }
   }
 
-  ours = villages.filter(village => area.cells.has(village.center))
+  var ground = BitSet.new()
+  for village in villages {
+    if area.cells.has(village.center) { ground.add_all(village.cells) }
+  }
+
   var spots = List<Size>()
   for spot, cell in area.cells {
-    if ours.any(village => village.cells.has(cell)) { spots.push(spot) }
+    if ground.has(cell) { spots.push(spot) }
   }
 
   spots
