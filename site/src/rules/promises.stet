@@ -5,7 +5,7 @@ import ./area { Area }
 import ./coverage { is_comparable, is_seen, shows }
 import ./handout { hand_out }
 import ./plan { is_usable, resolve }
-import ./ranking { rank }
+import ./ranking { best_first }
 import ./scene { Filters, Listing, Scene, Side }
 import ./squares { SquareSize }
 import ./suggestions { suggest }
@@ -98,11 +98,13 @@ pub proof fn scenes_in_use_pass_the_filters(
   filters: Filters,
   picks: [Int],
   villages: [Footprint],
+  villages_first: Bool,
 ) {
   require are_numbered(scenes)
 
   spec found = Survey(scenes, area, event, filters)
-  claim every id in resolve(found, picks, rank(found, spots_in(area, villages)).first(), event) {
+  spec best = best_first(found, spots_in(area, villages), villages_first).first()
+  claim every id in resolve(found, picks, best, event) {
     0 <= id < scenes.size and passes(scenes[id].listing, event, filters)
   }
 
@@ -121,14 +123,30 @@ pub proof fn chosen_scenes_stay_in_use(
   filters: Filters,
   picks: [Int],
   villages: [Footprint],
+  villages_first: Bool,
 ) {
   spec found = Survey(scenes, area, event, filters)
-  spec in_use = resolve(found, picks, rank(found, spots_in(area, villages)).first(), event)
+  spec best = best_first(found, spots_in(area, villages), villages_first).first()
+  spec in_use = resolve(found, picks, best, event)
   claim in_use.is_empty() or every scene in scenes {
     if picks.has(scene.listing.id) and passes(scene.listing, event, filters) {
       in_use.has(scene.listing.id)
     }
   }
+}
+
+// A chosen scene that's in use is still in use once the switch has been turned, either way.
+pub proof fn the_switch_drops_no_chosen_scene(
+  found: Survey,
+  event: Date,
+  picks: [Int],
+  village_spots: [Size],
+) {
+  require every spot in village_spots { spot < found.spots }
+
+  spec off = resolve(found, picks, best_first(found, village_spots, false).first(), event)
+  spec on = resolve(found, picks, best_first(found, village_spots, true).first(), event)
+  claim every id in picks { on.has(id) == off.has(id) }
 }
 
 // Nobody is sent for a scene that a filter shuts out, or for one that they already have.

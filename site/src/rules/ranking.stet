@@ -77,6 +77,24 @@ pub fn rank(survey: Survey, village_spots: [Size]) -> List<Pair> {
 pub fn best_first(survey: Survey, village_spots: [Size], villages_first: Bool) -> List<Pair> {
   require every spot in village_spots { spot < survey.spots }
 
+  // The switch changes nothing but the order, and not even that if there's no village.
+  spec usual = rank(survey, village_spots)
+  claim is_permutation(result, usual)
+  claim if not villages_first or village_spots.is_empty() { result == usual }
+
+  claim if villages_first {
+    every later in 0..result.size {
+      every earlier in 0..later {
+        (-result[earlier].village_cells, standing(result[earlier]))
+          <= (-result[later].village_cells, standing(result[later]))
+      }
+    }
+  }
+
+  claim if villages_first {
+    keeps_ties(result, usual, (a, b) => a.village_cells > b.village_cells)
+  }
+
   var pairs = rank(survey, village_spots)
 
   // Sorts are stable, so ties stay as they were ranked.
@@ -92,6 +110,32 @@ spec fn standing(pair: Pair) -> (Int, Int, Int) {
   )
 }
 
+// With villages first, nobody is started on one pair when another would show more of the houses.
+pub proof fn no_pair_shows_more_of_the_villages(
+  survey: Survey,
+  village_spots: [Size],
+  before: View,
+  after: View,
+) {
+  require every spot in village_spots { spot < survey.spots }
+  require survey.before.has(before) and survey.after.has(after)
+
+  spec offered = best_first(survey, village_spots, true)
+  claim village_spots.count(spot => before.is_clear_at[spot] and after.is_clear_at[spot])
+    <= (offered.first()?.village_cells else 0)
+
+  spec pair = pair_of(before, after, village_spots)
+  if pair.cells == 0 {
+    prove every spot in 0..survey.spots {
+      not (before.is_clear_at[spot] and after.is_clear_at[spot])
+    }
+
+    prove pair.village_cells == 0
+  } else {
+    prove offered.has(pair)
+  }
+}
+
 pub proof fn clouds_outside_never_move_a_pair(
   scenes: [Scene],
   others: [Scene],
@@ -99,10 +143,13 @@ pub proof fn clouds_outside_never_move_a_pair(
   event: Date,
   filters: Filters,
   villages: [Footprint],
+  villages_first: Bool,
 ) {
   require agree_inside(scenes, others, area)
-  claim rank(Survey(scenes, area, event, filters), spots_in(area, villages))
-    == rank(Survey(others, area, event, filters), spots_in(area, villages))
+
+  spec village_spots = spots_in(area, villages)
+  claim best_first(Survey(scenes, area, event, filters), village_spots, villages_first)
+    == best_first(Survey(others, area, event, filters), village_spots, villages_first)
 
   clouds_outside_are_left_out(scenes, others, area, event, filters)
 }

@@ -22,7 +22,12 @@ pub fn spots_in(area: Area, villages: [Footprint]) -> List<Size> {
   }
 
   var ground = BitSet.new()
-  for village in villages {
+  for i, village in villages {
+    invariant every cell: Int {
+      ground.has(cell)
+        == any done in villages[..i] { area.cells.has(done.center) and done.cells.has(cell) }
+    }
+
     if area.cells.has(village.center) { ground.add_all(village.cells) }
   }
 
