@@ -129,8 +129,6 @@ pub proof fn no_pair_shows_more_of_the_villages(
     prove every spot in 0..survey.spots {
       not (before.is_clear_at[spot] and after.is_clear_at[spot])
     }
-
-    prove pair.village_cells == 0
   } else {
     prove offered.has(pair)
   }
