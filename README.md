@@ -109,8 +109,11 @@ These are proved for every catalog, area, date and choice of filters. The files 
 | A scene passes the filters just when it meets the limits on sharpness, age and tracing, and a reason that's given for leaving one out is true of it. While tracing is required, each cell that counts can be traced on both sides. | scene.stet, promises.stet |
 | No cell counts twice. The area lists each cell once, the total is a count of those cells, and a scene that only overlaps what its side already shows adds nothing. Adding a scene never lowers the total. | area.stet, coverage.stet |
 | A cell's edge is listed for the solid line if, and only if, the area has the ground on just one side of it, and likewise for an open task's line. Drawing those edges, and the dimming, are only tested. | border.stet |
-| Clouds outside the outlined area have no effect on the ranking of pairs or of single scenes, even in a tie. Two catalogs that differ only out there give the same lists, and the same input to the suggestions. | ranking.stet, singles.stet, survey.stet |
-| Each pair's score is the number of the area's cells that are clear in both of its scenes. Every pair that has any is listed, in order of score, then sharpness, then closeness in time. | ranking.stet |
+| Clouds outside the outlined area have no effect on the ranking of pairs or of single scenes, even in a tie, or with villages first. Two catalogs that differ only out there give the same lists, and the same input to the suggestions. | ranking.stet, singles.stet, survey.stet |
+| Each pair's score is the number of the area's cells that are clear in both of its scenes. Every pair that has any is listed. The usual order is by score, then sharpness, then closeness in time. | ranking.stet |
+| Given each village's cells and the cell of its center, your villages' ground is just the area's cells that belong to a village whose center is in the area, each counted once. A pair's village ground is how many of those are clear in both of its scenes. | villages.stet, ranking.stet |
+| With "Villages first" on or off, the same pairs are listed, with the same figures. With it off, or with no village ground, they're in the usual order. With it on, the most village ground comes first, and ties keep the usual order. No two usable scenes then make a pair that shows more of the villages than the first. | ranking.stet |
+| Given the same choices, the same chosen scenes are in use with the switch on as with it off. That turning it leaves your choices alone is only tested. | promises.stet |
 | Each single scene is ranked once, by the number of the area's cells that are clear in it, with ties in the catalog's order. | singles.stet |
 | Every scene in use passes the filters, whatever was chosen. If the chosen scenes that pass include one on each side, just those are in use. If they're all on one side, just those and the best stand-in are, or nothing if the other side has no usable scene. If none passes, the best pair is, if there is one. | promises.stet, plan.stet |
 | Whenever any scene is in use, so is every chosen scene that passes the filters. | promises.stet, plan.stet |
@@ -124,13 +127,15 @@ These are proved for every catalog, area, date and choice of filters. The files 
 | Moving the scenes round the disaster changes only their dates, each by a multiple of 365 days, to within 182 days of it. None is lost, and each keeps the id that the page finds it by. | world/archive.stet |
 | A share of 1% or more is written rounded down, and as "100%" only if it's all of the area. | views/words.stet |
 
-**Where the proofs stop.** They're about what these functions return, and leave out a call that panics. They take the scenes' masks and the test for being inside an outline as given, and count days by Stet's own calendar. No claim covers how desk.stet passes one function's answer to the next, or what a view draws or downloads. In particular, the table sorts the ranked scenes again, and it's only tested that this leaves their ties alone.
+**Where the proofs stop.** They're about what these functions return, and leave out a call that panics. They take the scenes' masks, the villages' cells and the test for being inside an outline as given, and count days by Stet's own calendar. No claim covers how desk.stet passes one function's answer to the next, or what a view draws or downloads. In particular, the table sorts the ranked scenes again, and it's only tested that this leaves their ties alone.
 
 **Checked as the page runs:** that the best pair which is offered to take over comes from the usable scenes.
 
 **Only tested:**
 
 - which cells an outline encloses, and how a scene's outline and clouds become its mask
+- which cells are within a village's radius, and which holds its center
+- that pairs which tie in every way are in the catalog's order
 - that no pair, and no scene in use, is listed twice
 - that each suggestion gains the most for each scene that it adds, and names no scene that it doesn't need
 - that a tip's words name just its own filters
@@ -140,13 +145,14 @@ These are proved for every catalog, area, date and choice of filters. The files 
 - all that the page shows and does. Page tests compare it with a plain model (site/src/model.tests), which works out the scenes' dates for itself. They read back:
   - the figures and hatched cells, and the pairs on leap days and at both ends of the range of dates
   - the ground inside the solid line as it's drawn, and outside the dimming, for outlines with pieces, with gaps and drawn at random, and during a drag
+  - the villages' shares and the pairs' order, with the switch on and off, for no village, one, six, and one that the outline cuts through
   - every row of the table, for an area with many ties
   - the scenes in use, their permissions and the download, with chosen scenes shut out for each reason
   - every task, the totals and the download, on the example and on the whole map with twelve scenes chosen
   - the squares that are drawn, the ground that's lit or picked out, and the zoom to a square
   - the pairs, the holes, the suggestions, the scenes in use, the tasks and both downloads after each step of two long sessions (site/src/desk.tests)
 
-Page tests also sample the pictures' pixels, and try drawing, every button in the middle of a drawing, a long tip on a phone, interrupted drags, two fingers, the keys on a zoomed map, undo and links. After every event in any of them, `tested claim`s check that the scenes in use, if there are any, pass the filters and include every chosen scene that does, that the tasks add up to the headline's ground (desk.stet), and that the address opens what the page shows or is about to be written (sharing.stet).
+Page tests also sample the pictures' pixels, and try drawing, every button in the middle of a drawing, a long tip on a phone, the switch by keys and by touch, interrupted drags, two fingers, the keys on a zoomed map, undo and links. After every event in any of them, `tested claim`s check that the scenes in use, if there are any, pass the filters and include every chosen scene that does, that the tasks add up to the headline's ground (desk.stet), and that the address opens what the page shows or is about to be written (sharing.stet).
 
 ## The code
 

@@ -107,7 +107,7 @@ test "the page and its help fit a phone" {
   tab.resize(360, 740)
   expect not tab.overflows_horizontally(css("html"))
   tab.click("How it works")
-  expect tab.is_visible("How tasks are made")
+  expect tab.is_visible("How tasks are made") and tab.is_visible("Putting villages first")
   expect tab.is_visible("What counts") and tab.bounding_box(css("dialog")).width <= 360.0
   tab.click("Close")
   expect not tab.is_visible("What counts")

@@ -38,6 +38,18 @@ pub view Help(on.close) {
         "A scene from the day of the disaster isn't used, since it could be from either side."
       </li>
     </ul>
+    <h3>"Putting villages first"</h3>
+    <ul>
+      <li>
+        "Your villages are those whose center is in your area. “Villages 84%” means that the pair shows that share of their ground, all taken together, clear both before and after."
+      </li>
+      <li>
+        "Turn on “Villages first”, and the pairs that show the most of that ground come first. Ties keep their usual order. The first pair is used unless you've chosen scenes, which the switch never drops."
+      </li>
+      <li>
+        "If the outline cuts through a village, only the part inside it counts. With no village in your area, no share is shown and the switch changes nothing."
+      </li>
+    </ul>
     <h3>"How tasks are made"</h3>
     <ul>
       <li>
