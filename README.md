@@ -97,6 +97,7 @@ Where the ticket was silent:
 ## Limits
 
 - A later suggestion may leave an earlier scene spare. It stays in use until you remove it.
+- In a wide but short window, the map stays in view as you scroll, so the foot of the timeline only shows once you reach the end of the panels beside it.
 - A reload forgets an unfinished outline, since the address only holds finished ones.
 
 ## The rules, and what's proved

@@ -15,17 +15,17 @@ pub view Pairs() {
   <section class="panel pairs" aria-labelledby="pairs-title">
     <header>
       <h2 id="pairs-title">"Best pairs"</h2>
+      <label class="villages-first">
+        <input
+          type="checkbox"
+          role="switch"
+          checked={desk.villages_first}
+          on.change={desk.set_villages_first(checked)}
+        />
+        "Villages first"
+      </label>
       <small>"{desk.views.before.size} before × {desk.views.after.size} after"</small>
     </header>
-    <label class="villages-first">
-      <input
-        type="checkbox"
-        role="switch"
-        checked={desk.villages_first}
-        on.change={desk.set_villages_first(checked)}
-      />
-      "Villages first"
-    </label>
     if desk.pairs.is_empty() {
       <p class="nothing">{why_no_pairs()}</p>
     } else {
