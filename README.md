@@ -102,33 +102,33 @@ Where the ticket was silent:
 
 ## The rules, and what's proved
 
-These are proved for every catalog, area, date and choice of filters. The files are in site/src/rules, unless a folder is given.
+These are proved for every catalog, area, date and choice of filters. A **usable** scene is one that passes the filters. The files are in site/src/rules, unless a folder is given.
 
 | Rule | Where |
 |-|-|
-| A cell is comparable if, and only if, it's clear in a chosen scene from before the event and in one from after, both of which pass the filters. | promises.stet, coverage.stet |
-| A scene passes the filters just when it meets the limits on sharpness, age and tracing, and a reason that's given for leaving one out is true of it. While tracing is required, each cell that counts can be traced on both sides. | scene.stet, promises.stet |
+| A cell is comparable if, and only if, it's clear in two of the scenes in use: one from before the disaster, and one from after. | promises.stet, coverage.stet |
+| A scene is usable just when it meets the limits on sharpness, age and tracing, and isn't from the day of the disaster. The reason given for leaving one out is true of it. While tracing is required, each cell that counts can be traced on both sides. | scene.stet, promises.stet |
 | No cell counts twice. The area lists each cell once, the total is a count of those cells, and a scene that only overlaps what its side already shows adds nothing. Adding a scene never lowers the total. | area.stet, coverage.stet |
-| A cell's edge is listed for the solid line if, and only if, the area has the ground on just one side of it, and likewise for an open task's line. Drawing those edges, and the dimming, are only tested. | border.stet |
-| Clouds outside the outlined area have no effect on the ranking of pairs or of single scenes, even in a tie, or with villages first. Two catalogs that differ only out there give the same lists, and the same input to the suggestions. | ranking.stet, singles.stet, survey.stet |
+| The solid line is made of just those cell edges that have the area on one side only. The same goes for an open task's line. Drawing those edges, and the dimming, are only tested. | border.stet |
+| Clouds outside the outlined area have no effect on the ranking of pairs or of single scenes, even in a tie, or with villages first. Nor do they affect the suggestions. | ranking.stet, singles.stet, survey.stet |
 | Each pair's score is the number of the area's cells that are clear in both of its scenes. Every pair that has any is listed. The usual order is by score, then sharpness, then closeness in time. | ranking.stet |
-| Given each village's cells and the cell of its center, your villages' ground is just the area's cells that belong to a village whose center is in the area, each counted once. A pair's village ground is how many of those are clear in both of its scenes. | villages.stet, ranking.stet |
-| With "Villages first" on or off, the same pairs are listed, with the same figures. With it off, or with no village ground, they're in the usual order. With it on, the most village ground comes first, and ties keep the usual order. No two usable scenes then make a pair that shows more of the villages than the first. | ranking.stet |
+| Your villages' ground is just the area's cells that belong to a village whose center is in the area, each counted once. A pair's village ground is how many of those are clear in both of its scenes. | villages.stet, ranking.stet |
+| With "Villages first" on or off, the same pairs are listed, with the same figures. With it off, or with no village ground, they're in the usual order. With it on, the most village ground comes first, and ties keep the usual order. No usable pair then shows more of the villages than the first. | ranking.stet |
 | Given the same choices, the same chosen scenes are in use with the switch on as with it off. That turning it leaves your choices alone is only tested. | promises.stet |
 | Each single scene is ranked once, by the number of the area's cells that are clear in it, with ties in the catalog's order. | singles.stet |
-| Every scene in use passes the filters, whatever was chosen. If the chosen scenes that pass include one on each side, just those are in use. If they're all on one side, just those and the best stand-in are, or nothing if the other side has no usable scene. If none passes, the best pair is, if there is one. | promises.stet, plan.stet |
+| Every scene in use is usable, whatever you chose. If you chose usable scenes on both sides, just those are in use. If on one side only, the best stand-in joins them, and if there's none, nothing is in use. If on neither side, the best pair is used, if there is one. | promises.stet, plan.stet |
 | Whenever any scene is in use, so is every chosen scene that passes the filters. | promises.stet, plan.stet |
 | Adding or removing a scene never drops a chosen scene that a filter is shutting out. | plan.stet |
-| A suggestion names one or two scenes that pass the filters, and that are neither in use nor in an earlier suggestion. It gains some ground, and exactly as much as it says. Suggestions come to an end, but only when every hole that's left is hidden in all the usable scenes on one side. | promises.stet, suggestions.stet |
-| There's a tip whenever any setting of the filters, up to 10 m and 180 days, could fill more ground. Each filter that would help by itself gets one. A tip for several filters is the only tip, and no set that would help is preferred to it. A tip changes no filters but its own, and makes exactly as much more ground fillable as it says. | advice.stet |
-| Every comparable cell is in exactly one task, and no other cell is in any. The tasks add up to the number of comparable cells. Making them always ends, and never panics. | handout.stet |
-| No task is empty. All of its ground is in its square, which is of the chosen size, and is clear in both of its scenes. Those are in use, with one from before the event and one from after. | handout.stet, squares.stet, promises.stet |
+| A suggestion names one or two scenes that pass the filters, and that are neither in use nor in an earlier suggestion. Once those above it are taken, it gains some ground, and exactly as much as it says. The suggestions end just when no usable scenes could fill another hole. | promises.stet, suggestions.stet |
+| There's a tip whenever any setting of the filters, up to 10 m and 180 days, could fill more ground. Each filter that would help by itself gets one. A tip for several filters is the only tip, and is the best by the order under "Where the brief was silent". A tip changes no filters but its own. Its gain is exactly how much more ground could be compared if every usable scene were taken. | advice.stet |
+| Every comparable cell is in exactly one task, and no other cell is in any. The tasks' cells add up to the number that are comparable. Making them always ends, and never panics. | handout.stet |
+| No task is empty. All of its ground is in its square, which is of the chosen size, and is clear in both of its scenes. Those are in use, with one from before the disaster and one from after. | handout.stet, squares.stet, promises.stet |
 | A task is look only just when one of its scenes forbids tracing. Ground that two scenes in use would let you trace is never in such a task. | handout.stet, promises.stet |
-| Given a square's cells and the scenes in use, each task in turn goes to the pair that comes first by the order above, and has all that this pair shows of what's left. Squares are listed row by row, and each one's tasks are numbered from 1. | handout.stet |
-| Moving the scenes round the disaster changes only their dates, each by a multiple of 365 days, to within 182 days of it. None is lost, and each keeps the id that the page finds it by. | world/archive.stet |
-| A share of 1% or more is written rounded down, and as "100%" only if it's all of the area. | views/words.stet |
+| When a square is divided, each task goes to the best pair by the order under "Mapping tasks", and has all the remaining ground that this pair shows. That every scene in use is considered for each square is only tested. Squares are listed row by row, and each one's tasks are numbered from 1. | handout.stet |
+| Whatever date you enter, the catalog has the same scenes. Only their dates change, each by a multiple of 365 days, to within 182 days of the disaster. | world/archive.stet |
+| A share of your area, or of your villages' ground, is written as "100%" only if it's all of that ground. From 1% up, it's rounded down. | views/words.stet |
 
-**Where the proofs stop.** They're about what these functions return, and leave out a call that panics. They take the scenes' masks, the villages' cells and the test for being inside an outline as given, and count days by Stet's own calendar. No claim covers how desk.stet passes one function's answer to the next, or what a view draws or downloads. In particular, the table sorts the ranked scenes again, and it's only tested that this leaves their ties alone.
+**Where the proofs stop.** Each is about the answer to one calculation, and says nothing if that calculation crashes. They take as given which cells a scene shows clearly, which a village covers, and which an outline encloses. They count days by Stet's own calendar. No proof covers how the page passes one answer to the next (desk.stet), or what it draws or downloads. In particular, the table sorts the ranked scenes again, and it's only tested that this leaves their ties alone.
 
 **Checked as the page runs:** that the best pair which is offered to take over comes from the usable scenes.
 
@@ -136,6 +136,7 @@ These are proved for every catalog, area, date and choice of filters. The files 
 
 - which cells an outline encloses, and how a scene's outline and clouds become its mask
 - which cells are within a village's radius, and which holds its center
+- the "Listed as clear" percentage, and turning counts of cells into km² or hectares
 - that pairs which tie in every way are in the catalog's order
 - that no pair, and no scene in use, is listed twice
 - that each suggestion gains the most for each scene that it adds, and names no scene that it doesn't need
