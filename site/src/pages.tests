@@ -1,8 +1,9 @@
 // Steps and checks that the page tests share.
-import test_tabs { BrowserTab, TestColor, css, wait }
+import test_tabs { BrowserTab, TestColor, css, open_blank_tab, wait }
 import ./link
 import ./mission { Mission }
 import ./model { Model }
+import ./rules/grid { Point }
 
 // Reads back every figure of the first four pairs.
 pub fn expect_ranking(tab: BrowserTab, asked: Mission) { expect_pairs(tab, Model(asked)) }
@@ -176,4 +177,40 @@ pub fn open_task(tab: BrowserTab, name: Str) {
 // What's above the map, as in "H4-2, 0.36 km², before: Plover 157 Jul 19, 2026, after: …".
 pub fn task_bar(tab: BrowserTab) -> Text {
   tab.texts(css(".task-bar :is(.name, .ground > *, .scene-line)")).join(", ")
+}
+
+pub fn corners_shown(tab: BrowserTab) -> List<Point> {
+  path = tab.attribute(css("path.guide"), "d") else panic("the outline has no shape")
+  path.replace("M", "").replace("Z", "").split('L').list().map(pair => {
+    [x, y] = pair.words().list().filter_map(word => word.to_int()) else panic("that's no point")
+    Point { x, y }
+  })
+}
+
+// A pointer lands on a whole pixel, which is about one and a half of the map's units.
+pub fn is_near(point: Point, x: Int, y: Int) -> Bool {
+  (point.x - x).abs() <= 2 and (point.y - y).abs() <= 2
+}
+
+pub fn open_window(width: Int, height: Int) -> BrowserTab {
+  tab = open_blank_tab()
+  tab.resize(width, height)
+  tab.visit("/")
+  tab
+}
+
+// Scrolls the page until this much of it is above the window, or to its end.
+pub fn scroll_to(tab: BrowserTab, top: F64) {
+  tab.scroll_by(css("html"), 0.0, top + tab.bounding_box(css("html")).y)
+  wait(1s)
+}
+
+// Moves the pointer to a point of the window, whatever is there.
+pub fn point_in_window(tab: BrowserTab, x: F64, y: F64) {
+  tab.point_at(css("html"), x, y - tab.bounding_box(css("html")).y)
+}
+
+pub fn middle_of(tab: BrowserTab, target: Str) -> (F64, F64) {
+  box = tab.bounding_box(target)
+  (box.x + box.width / 2.0, box.y + box.height / 2.0)
 }

@@ -3,7 +3,7 @@ import ../link
 import ../mission { Mission }
 import ../model { Model }
 import ../rules/grid { Point }
-import ../pages { expect_coverage, expect_ranking }
+import ../pages { corners_shown, expect_coverage, expect_ranking, is_near }
 
 with test_tabs
 
@@ -13,19 +13,6 @@ fn click_map(tab: BrowserTab, points: [(F64, F64)]) {
     tab.pointer_down()
     tab.pointer_up()
   }
-}
-
-fn corners_shown(tab: BrowserTab) -> List<Point> {
-  path = tab.attribute(css("path.guide"), "d") else panic("the outline has no shape")
-  path.replace("M", "").replace("Z", "").split('L').list().map(pair => {
-    [x, y] = pair.words().list().filter_map(word => word.to_int()) else panic("that's no point")
-    Point { x, y }
-  })
-}
-
-// A pointer lands on a whole pixel, which is about one and a half of the map's units.
-fn is_near(point: Point, x: Int, y: Int) -> Bool {
-  (point.x - x).abs() <= 2 and (point.y - y).abs() <= 2
 }
 
 fn expect_figures_follow_outline(tab: BrowserTab) {
