@@ -80,6 +80,7 @@ Where the ticket was silent:
 
 - **A scene from the day of the disaster is on neither side,** since it could show the ground in either state.
 - Cells are 200 m across. One is in the area if its center is inside the dashed guide. It's clear in a scene only if all of it is inside the scene and out of the cloud. A cloud's shadow doesn't hide it.
+- While you hold a corner, the map stays still unless you scroll or zoom it. So the same drag gives the same outline however far the page is scrolled.
 - The solid line and the dimming follow the outer edges of those cells, round every piece and every gap, and keep up with a drag. An outline that holds no cell shows only its guide and handles, on a map that's all dimmed.
 - Age is counted from the disaster, with a limit of up to 180 days on each side.
 - Pairs that show the same amount of ground are ordered by sharpness, and then by how close in time their scenes are.
@@ -98,6 +99,7 @@ Where the ticket was silent:
 
 - A later suggestion may leave an earlier scene spare. It stays in use until you remove it.
 - In a wide but short window, the map stays in view as you scroll, so the foot of the timeline only shows once you reach the end of the panels beside it.
+- While you hold a corner, the panels keep the room that they had. If they grow, the foot of the last one is cut off until you let go.
 - A reload forgets an unfinished outline, since the address only holds finished ones.
 
 ## The rules, and what's proved

@@ -30,6 +30,10 @@
 /* The map stays beside the list of tasks, which lights its ground. */
 .workspace > .stack:first-child { position: sticky; top: 8px }
 
+/* While a corner is held, the panels can't stretch the map's column, or scroll the page as they grow. */
+.workspace.held { grid-template-rows: 100%; overflow-y: clip }
+body:has(.workspace.held) { overflow-anchor: none }
+
 .panel { padding: 12px 14px; border: 1px solid var(--border); border-radius: 12px; background: var(--card) }
 .panel:focus-visible { outline: none }
 .panel > header { display: flex; flex-wrap: wrap; align-items: baseline; justify-content: space-between; gap: 2px 12px; margin-bottom: 8px }

@@ -11,6 +11,7 @@ import ./views/inspection { MisleadingListing }
 import ./views/map { MapPanel }
 import ./views/masthead { Masthead }
 import ./views/pairs { Pairs }
+import ./views/steady { Steady }
 import ./views/task_list { TaskList }
 import ./views/timeline { Timeline }
 
@@ -26,12 +27,10 @@ view Page() {
     <Masthead/>
     <main>
       <Controls/>
-      <div class="workspace">
-        <div class="stack">
-          <MapPanel key={desk.seed}/><Timeline/>
-        </div>
+      <Steady id="workspace" class="workspace">
+        <Steady id="map-column" class="stack"><MapPanel key={desk.seed}/><Timeline/></Steady>
         <div class="stack"><Pairs/><Holes/><MisleadingListing/><InUse/><TaskList/></div>
-      </div>
+      </Steady>
       <Catalog/>
     </main>
     <toasts.ToastList/>

@@ -9,6 +9,7 @@ import ./inspection { InspectionBar }
 import ./open_task { TaskBar }
 import ./outline { Draft, DraftBar, Handles }
 import ./overlay { Overlay, VillageNames }
+import ./steady { Steady }
 import ./summary { Legend, Summary }
 
 const most_zoom = 5.0
@@ -63,7 +64,7 @@ pub view MapPanel() {
     tabindex="-1"
     on.keydown.enter={if event.target_is_self and outlining.can_finish { outlining.finish() }}
   >
-    <div class="heading">
+    <Steady id="map-heading" class="heading">
       if outlining.is_drawing {
         <DraftBar/>
       } else if desk.inspected is some(id) {
@@ -73,7 +74,7 @@ pub view MapPanel() {
       } else {
         <Summary/>
       }
-    </div>
+    </Steady>
     <div class="frame">
       <Zoomable label="Landscape" zoom={edit @zoom} most={most_zoom}>
         <Layers
