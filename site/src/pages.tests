@@ -214,3 +214,9 @@ pub fn middle_of(tab: BrowserTab, target: Str) -> (F64, F64) {
   box = tab.bounding_box(target)
   (box.x + box.width / 2.0, box.y + box.height / 2.0)
 }
+
+pub fn expect_in_window(tab: BrowserTab, target: Str, window_height: Int) {
+  for box in tab.bounding_boxes(target) {
+    expect 0.0 <= box.y and box.y + box.height <= F64(window_height)
+  }
+}
