@@ -1,5 +1,7 @@
 // What's in the window once a task or a scene has been opened.
 import test_tabs { css, wait }
+import ../link
+import ../model
 import ../pages { expect_in_window, open_window, scroll_to, task_bar }
 
 with test_tabs
@@ -21,4 +23,45 @@ test "on a laptop or a phone, the heading of what's opened is all in the window"
   expect tab.texts(css(".inspection > b")) == ["24%"]
   expect tab.has_text(css(".inspection"), "of your area is clear in Plover 178")
   expect_in_window(tab, css(".inspection"), height)
+}
+
+type Opener = task_by_mouse | task_by_keys | task_by_link | dot | table_row | see_why
+
+test "whatever opens a task or a scene, from anywhere, shows its heading and the map's top" {
+  set_time_limit(10m)
+  (width, height) = each((1920, 600), (1280, 800), (1000, 500), (844, 390), (320, 568))
+  tab = open_window(width, height)
+  for top in [0.0, 9000.0] {
+    for opener in Opener.all {
+      scroll_to(tab, top)
+      match opener {
+        :task_by_mouse => tab.click("Open F4-1")
+        :task_by_keys => tab.press_in("Open G2-1", "enter")
+        :task_by_link => tab.visit("/#{link.write(model.opening(), task: "H3-1")}")
+        :dot => {
+          // In a wide but short window, the timeline only shows at the end of the panels.
+          scroll_to(
+            tab,
+            tab.bounding_box(css(".catalog")).y - tab.bounding_box(css("html")).y - 300.0,
+          )
+          tab.click("Heron 179, 19 days after: 94% clear (Can't be traced)")
+        }
+        :table_row => tab.click(css(".catalog tbody tr:last-child button"))
+        :see_why => tab.click("See why")
+      }
+
+      wait(1s)
+      expect_in_window(tab, css(".task-bar, .inspection"), height)
+      expect tab.bounding_box(css(".frame")).y + 100.0 <= F64(height)
+      tab.click("Back")
+    }
+  }
+}
+
+test "opening a scene doesn't scroll a window that already shows the whole map" {
+  set_time_limit(2m)
+  tab = open_window(1440, 900)
+  tab.click("See why")
+  wait(1s)
+  expect tab.count(css(".inspection")) == 1 and tab.bounding_box(css("html")).y == 0.0
 }
