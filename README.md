@@ -90,6 +90,7 @@ Where the ticket was silent:
 - Scenes that you've chosen stay chosen as you move a corner or a filter, and stop counting while a filter shuts them out. Adding or removing a scene keeps any that are shut out at the time. Choosing a pair, or a new outline, starts afresh.
 - If chosen scenes pass the filters on just one side, they stay in use, and one scene **stands in** on the other. It's the usable scene that makes the most ground comparable with them, even if that's none. A tie goes to the sharper, then the one nearer the disaster, then the catalog's order. If that side has no usable scene, nothing is in use, and your choices are kept. If no chosen scene passes on either side, the best pair takes over.
 - A stand-in gives way when a chosen scene on its side passes again. Adding or removing a scene makes the stand-in, or the best pair, chosen.
+- Opening a task or a scene scrolls the page until its whole heading is in the window, with the top of the map under it. That goes for a task's link too, though a reload keeps your place in the page.
 - An unfinished outline is kept until you finish it or give up, by Escape or "Stop drawing". If anything else interrupts it, "Keep drawing" goes back to it. While you draw, Undo takes back a corner.
 - The address follows the page within a moment, even after a damaged link. An address with no link opens the example.
 - Percentages round down, so 100% means that there are no holes.

@@ -4,13 +4,14 @@ import locale
 import ../desk
 import ../entries { Entry }
 import ../outlining
+import ./map
 import ./words
 
 pub fn inspect(id: Int) {
   outlining.interrupt()
   desk.inspect(id)
   Window.focus("map")
-  Window.scroll_into_view("map")
+  map.show_heading()
 }
 
 pub view InspectionBar(entry: Entry) {

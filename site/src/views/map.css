@@ -1,5 +1,5 @@
 .map-panel { display: grid; grid-template-columns: minmax(0, 1fr); gap: 10px }
-.heading { display: flex; align-items: center; min-height: 34px }
+.heading { display: flex; align-items: center; min-height: 34px; scroll-margin-top: 13px }
 .frame { position: relative; container-type: inline-size; overflow: clip; margin-inline: -14px; background: #10161c }
 .layers { position: relative; width: 100cqw; aspect-ratio: 3 / 2 }
 .picture { position: absolute; inset: 0; width: 100%; height: 100% }

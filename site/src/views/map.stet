@@ -17,6 +17,12 @@ const most_zoom = 5.0
 // This outlasts the panel, which starts over with each landscape.
 var shows_tasks = false
 
+// Scrolls the page to the panel. If that's taller than the window, its heading is what's kept.
+pub fn show_heading() {
+  Window.scroll_into_view("map")
+  Window.scroll_into_view("map-heading")
+}
+
 pub view MapPanel() {
   var zoom = Zoom.new()
   var marks_holes = true
@@ -34,6 +40,7 @@ pub view MapPanel() {
 
     if desk.open_task is some(open) {
       (@zoom, @task_divider) = framing(open.square)
+      show_heading()
     } else if outlining.held is none {
       @zoom = Zoom.new()
     }

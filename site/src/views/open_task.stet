@@ -11,7 +11,6 @@ pub fn open(name: Str) {
   outlining.interrupt()
   desk.show_task(name)
   Window.focus("map")
-  Window.scroll_into_view("map")
 }
 
 pub view TaskBar(task: Task) {
