@@ -364,3 +364,21 @@ test "wherever a click makes a handle, a double click gives the same outline" {
     tab.click("Undo")
   }
 }
+
+const square = [(200.0, 200.0), (400.0, 200.0), (400.0, 400.0), (200.0, 400.0)]
+
+test "a double click on “Keep drawing” brings the drawing back, with its corners" {
+  set_time_limit(2m)
+  tab = open_tab("/")
+  tab.click("Draw outline")
+  click_map(tab, square)
+  tab.click("See why")
+  tab.double_click("Keep drawing")
+  expect tab.count(css(".draft circle")) == 4 and tab.is_visible("Stop drawing")
+  wait(1s)
+  tab.click("Stop drawing")
+  expect tab.count(css(".draft")) == 0 and tab.is_visible("Draw outline")
+  wait(1s)
+  tab.double_click("Draw outline")
+  expect tab.is_visible("Stop drawing") and tab.count(css(".draft circle")) == 0
+}
