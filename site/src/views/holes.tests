@@ -197,3 +197,17 @@ test "a long tip and its gain fit their panel, even on a phone" {
     expect not tab.overflows_horizontally(css(".leftovers button"))
   }
 }
+
+test "a double click on any suggestion takes just what one click takes, in one step" {
+  set_time_limit(2m)
+  tab = open_tab("/")
+  for label in ["Add", "Add 2", "Add 3", "Add 4"] {
+    tab.click(label)
+    by_one_click = tab.texts(css(".in-use .scene-line"))
+    tab.click("Undo")
+    tab.double_click(label)
+    expect tab.texts(css(".in-use .scene-line")) == by_one_click
+    tab.click("Undo")
+    expect tab.is_disabled("Undo")
+  }
+}

@@ -3,7 +3,7 @@ import ../link
 import ../mission { Mission }
 import ../model { Model }
 import ../rules/grid { Point }
-import ../pages { corners_shown, expect_coverage, expect_ranking, is_near }
+import ../pages { corners_shown, expect_coverage, expect_ranking, is_near, open_window, scroll_to }
 
 with test_tabs
 
@@ -381,4 +381,63 @@ test "a double click on “Keep drawing” brings the drawing back, with its cor
   wait(1s)
   tab.double_click("Draw outline")
   expect tab.is_visible("Stop drawing") and tab.count(css(".draft circle")) == 0
+}
+
+// A hand that moves between two clicks, or some phones, make the browser count them as separate.
+type DoublePress = counted | clicks(gap: Duration) | taps(gap: Duration)
+
+const double_presses: List<DoublePress> = [
+  :counted,
+  :clicks(0ms),
+  :clicks(100ms),
+  :clicks(250ms),
+  :taps(100ms),
+]
+
+fn press_twice(tab: BrowserTab, label: Str, press: DoublePress) {
+  button = css(".area-buttons > button:first-of-type")
+  expect tab.texts(button) == [label]
+  match press {
+    :counted => tab.double_click(button)
+    :clicks(gap) => for _ in 0..2 {
+      tab.click(button)
+      wait(gap)
+    }
+    :taps(gap) => for _ in 0..2 {
+      tab.tap(button)
+      wait(gap)
+    }
+  }
+
+  wait(1s)
+}
+
+test "whichever label the drawing's button has, a double press does what one press does" {
+  set_time_limit(5m)
+  tab = open_tab("/")
+  for press in double_presses {
+    press_twice(tab, "Draw outline", press)
+    expect tab.is_focused(css("#map")) and tab.count(css(".draft circle")) == 0
+    click_map(tab, square)
+    tab.click("See why")
+    wait(1s)
+    press_twice(tab, "Keep drawing", press)
+
+    // If the button had the focus, Enter would give up where it should finish.
+    expect tab.is_focused(css("#map")) and tab.count(css(".draft circle")) == 4
+    press_twice(tab, "Stop drawing", press)
+    expect tab.count(css(".draft")) == 0 and tab.is_visible("Draw outline")
+  }
+}
+
+test "in a short window, where its first half scrolls the map under it, a double click adds no corner" {
+  set_time_limit(2m)
+  tab = open_window(1366, 650)
+  tab.click("Draw outline")
+  click_map(tab, square)
+  tab.click("See why")
+  scroll_to(tab, 0.0)
+  tab.double_click("Keep drawing")
+  tab.press("enter")
+  expect corners_shown(tab).size == 4
 }
