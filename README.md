@@ -92,6 +92,7 @@ Where the ticket was silent:
 - A stand-in gives way when a chosen scene on its side passes again. Adding or removing a scene makes the stand-in, or the best pair, chosen.
 - Opening a task or a scene scrolls the page until its whole heading is in the window, with the top of the map under it. That goes for a task's link too, though a reload keeps your place in the page.
 - An unfinished outline is kept until you finish it or give up, by Escape or "Stop drawing". If anything else interrupts it, "Keep drawing" goes back to it. While you draw, Undo takes back a corner.
+- A double click does what one click does on the drawing's button, whichever label it has, and on a suggestion's "Add".
 - The address follows the page within a moment, even after a damaged link. An address with no link opens the example.
 - Percentages round down, so 100% means that there are no holes.
 - The date can be from 2000 to 2099. The flood comes on that day, and the scenes repeat every 365 days, so there are always some on both sides.

@@ -25,7 +25,8 @@ pub view Holes() {
       if desk.steps.size > 1 { <small>"Each step builds on those above it"</small> }
     </header>
     <ol class="steps">
-      for i, step in desk.steps key i { <StepRow index={i} step={step}/> }
+      // With this key, Stet knows that a double click's second half has landed on the next step.
+      for i, step in desk.steps key step.plan { <StepRow index={i} step={step}/> }
     </ol>
     <Leftovers/>
   </section>

@@ -10,6 +10,8 @@ import ../shapes
 // How near a click has to be to a corner to count as on it, in the screen's pixels.
 const click_reach = 10.0
 
+const double_click_ms = 500.0
+
 fn point_under(event: PointerEvent) -> Point {
   units_per_pixel = F64(grid.width) / event.width
   grid.nearest_point(event.x * units_per_pixel, event.y * units_per_pixel)
@@ -97,6 +99,7 @@ view Corner(index: Int, corner: Point, on.steer: Point) {
   />
 }
 
+// A press here leaves the focus on the map's panel, where Enter finishes the outline.
 pub view Draft(corners: [Point]) {
   var pointer: Point? = none
   live ahead: List<Point> = if @pointer is some(point) { corners + [point] } else { copy corners }
@@ -112,6 +115,7 @@ pub view Draft(corners: [Point]) {
     role="presentation"
     viewBox="0 0 {grid.width} {grid.height}"
     on.pointerdown={event.stop_propagation()}
+    on.mousedown={event.prevent_default()}
     on.pointermove={@pointer = point_under(event)}
     on.pointerleave={@pointer = none}
     on.click={place(event)}
@@ -145,8 +149,24 @@ pub view DraftBar() {
   </div>
 }
 
+data Press { time: F64, began_drawing: Bool }
+
 pub view AreaButtons() {
-  fn toggle_drawing() {
+  // The last press of the drawing's button, unless the mouse has been elsewhere since.
+  var last_press: Press? = none
+
+  // A double click's first half changes what the button does. So its second mustn't press it, or
+  // take the focus from the map, where Enter finishes the outline. The browser counts each half as
+  // a first click if the hand moves between them, and a key's press has no count.
+  fn is_second_half(event: PointerEvent) -> Bool {
+    if event.click_count != 1 { return event.click_count > 1 }
+    last = @last_press else return false
+    last.began_drawing == outlining.is_drawing and event.time_stamp - last.time < double_click_ms
+  }
+
+  fn toggle_drawing(event: PointerEvent) {
+    if is_second_half(event) { return }
+    @last_press = Press { time: event.time_stamp, began_drawing: not outlining.is_drawing }
     if outlining.is_drawing { return outlining.give_up() }
     outlining.begin()
     Window.focus("map")
@@ -154,7 +174,12 @@ pub view AreaButtons() {
 
   <div class="area-buttons" role="group" aria-labelledby="area-label">
     <span id="area-label">"Area that matters"</span>
-    <button class.primary={not outlining.is_drawing} on.click={toggle_drawing()}>
+    <button
+      class.primary={not outlining.is_drawing}
+      on.pointerenter={if not event.touch { @last_press = none }}
+      on.mousedown={if is_second_half(event) { event.prevent_default() }}
+      on.click={toggle_drawing(event)}
+    >
       if outlining.is_drawing {
         <Icon name={icons.x}/>"Stop drawing"
       } else if outlining.draft.is_empty() {
