@@ -92,6 +92,7 @@ Where the ticket was silent:
 - A stand-in gives way when a chosen scene on its side passes again. Adding or removing a scene makes the stand-in, or the best pair, chosen.
 - Opening a task or a scene scrolls the page until its whole heading is in the window, with the top of the map under it. That goes for a task's link too, though a reload keeps your place in the page.
 - An unfinished outline is kept until you finish it or give up, by Escape or "Stop drawing". If anything else interrupts it, "Keep drawing" goes back to it. While you draw, Undo takes back a corner.
+- A press on any part of a dot that shows in the timeline, or on its ring, opens that scene, and the tip there names it. So does a near miss of a dot that stands alone.
 - A double click does what one click does on the drawing's button, whichever label it has, and on a suggestion's "Add".
 - The address follows the page within a moment, even after a damaged link. An address with no link opens the example.
 - Percentages round down, so 100% means that there are no holes.
@@ -101,6 +102,7 @@ Where the ticket was silent:
 
 - A later suggestion may leave an earlier scene spare. It stays in use until you remove it.
 - In a wide but short window, the map stays in view as you scroll, so the foot of the timeline only shows once you reach the end of the panels beside it.
+- Where dots overlap in the timeline, the one on top wins, which is the later scene. One that's wholly covered can still be opened by the keys, or from the table.
 - While you hold a corner, the panels keep the room that they had. If they grow, the foot of the last one is cut off until you let go.
 - A reload forgets an unfinished outline, since the address only holds finished ones.
 

@@ -43,6 +43,9 @@ body:has(.workspace.held) { overflow-anchor: none }
 .panel small, .nothing { color: var(--muted-foreground) }
 .nothing { margin: 8px 0 }
 
+/* A dot's tip can lie over other dots, which the pointer still has to reach. */
+.tip { pointer-events: none }
+
 .thumbnail { flex: none; width: 56px; height: 38px; shape-rendering: crispEdges }
 .thumbnail path { fill: var(--tone) }
 

@@ -34,6 +34,6 @@ view Page() {
       <Catalog/>
     </main>
     <toasts.ToastList/>
-    <tooltips.Tooltips/>
+    <tooltips.Tooltips popup_class="tip"/>
   </div>
 }
