@@ -1,7 +1,7 @@
 // What's in the window once a task or a scene has been opened.
-import test_tabs { css, wait }
+import test_tabs { BrowserTab, css, wait }
 import ../link
-import ../model
+import ../model { Model }
 import ../pages { expect_in_window, open_window, scroll_to, task_bar }
 
 with test_tabs
@@ -64,4 +64,31 @@ test "opening a scene doesn't scroll a window that already shows the whole map" 
   tab.click("See why")
   wait(1s)
   expect tab.count(css(".inspection")) == 1 and tab.bounding_box(css("html")).y == 0.0
+}
+
+const divider = "Before and after divider"
+
+// Where the task's ground is, from the frame's top left corner.
+fn ground_in_frame(tab: BrowserTab) -> (F64, F64) {
+  (ground, frame) = (tab.bounding_box(css(".task-edge")), tab.bounding_box(css(".frame")))
+  ((ground.x - frame.x).round(), (ground.y - frame.y).round())
+}
+
+test "tabbing to an open task's divider leaves the map on the task" {
+  set_time_limit(2m)
+  tab = open_window(1440, 900)
+  tab.press_in("Open H3-1", "enter")
+  wait(1s)
+  opened = ground_in_frame(tab)
+  while not tab.is_focused(divider) { tab.press("tab") }
+  wait(1s)
+  expect ground_in_frame(tab) == opened and task_bar(tab).starts_with("H3-1,")
+  tab.press("right")
+  expect tab.value(divider) == "51"
+  tab.press("tab")
+  expect tab.is_focused("Mark holes")
+  tab.press("shift+tab")
+  tab.press("left")
+  expect tab.value(divider) == "50"
+  expect ground_in_frame(tab) == opened and task_bar(tab).starts_with("H3-1,")
 }
