@@ -92,3 +92,39 @@ test "tabbing to an open task's divider leaves the map on the task" {
   expect tab.value(divider) == "50"
   expect ground_in_frame(tab) == opened and task_bar(tab).starts_with("H3-1,")
 }
+
+test "every task's ground stays in sight at each Tab, to its divider and back from beyond it" {
+  set_time_limit(10m)
+  (width, height) = each((1440, 900), (1536, 730))
+  tab = open_window(width, height)
+  tasks = Model(model.opening()).tasks()
+  expect tasks.size == 15
+  for task in tasks {
+    if tab.count("Open {task.name}") == 0 { tab.click(css("#tasks [aria-label='Next page']")) }
+    tab.press_in("Open {task.name}", "enter")
+    wait(1s)
+    opened = ground_in_frame(tab)
+    for (key, goal) in [("tab", divider), ("tab", "Show tasks"), ("shift+tab", divider)] {
+      while not tab.is_focused(goal) {
+        tab.press(key)
+        expect ground_in_frame(tab) == opened
+        expect_in_window(tab, css(".task-edge"), height)
+      }
+
+      if goal == divider {
+        expect_in_window(tab, css(".task-bar, .divider .handle"), height)
+      }
+    }
+
+    expect task_bar(tab).starts_with("{task.name},")
+  }
+}
+
+test "once a task has closed, Tab reaches the corners again" {
+  set_time_limit(2m)
+  tab = open_window(1440, 900)
+  tab.press_in("Open H3-1", "enter")
+  tab.press("escape")
+  tab.press_in(css(".zoomable-frame"), "tab")
+  expect tab.is_focused("Corner 1")
+}
