@@ -73,6 +73,7 @@ Where the ticket was silent:
 - An open task's ground is inside a wide **violet line**, and the rest is darkened. The hatching and the legend are still those of all the scenes in use.
 - The divider starts in the middle of the task's square, and is back where it was once the task closes. The zoom stops at the map's usual limit, so a 1 km square is about a third of the frame's height.
 - Escape closes a task, as Back does. However it closes, the whole map is shown, unless a corner is being dragged. Opening one sets an unfinished outline aside.
+- While a task is open, Tab skips the outline's corners, so the task's ground stays in sight on the way to its divider. Close the task to reach them.
 - On a wide screen, the map stays in view as you scroll down to the tasks. A task that has the keyboard's focus is lit too.
 - On a narrow map, 1 km squares are only named once you zoom in. "Show tasks" isn't kept in the address.
 

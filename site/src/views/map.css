@@ -33,6 +33,12 @@ footer label { gap: 6px; margin: 0; font-size: 13px }
 .divider-input::-webkit-slider-thumb { width: 140px; height: 42px; border: 0; border-radius: 0; pointer-events: auto; cursor: ew-resize; appearance: none }
 .divider-input::-moz-range-thumb { width: 140px; height: 42px; border: 0; border-radius: 0; pointer-events: auto; cursor: ew-resize }
 
+/* The browser scrolls to a control that takes the focus. With a task open, these margins have it show
+   the frame as well, and for the divider the heading too. */
+.with-task { --frame-in-sight: min(66cqw, 100vh - 60px) }
+.with-task .divider-input { scroll-margin-block: 56px calc(var(--frame-in-sight) - 48px) }
+.with-task .frame :global(button), .with-task footer input { scroll-margin-top: calc(var(--frame-in-sight) - 48px) }
+
 .scale-bar { position: absolute; bottom: 12px; left: 14px; border-bottom: 2px solid white; color: white; font-size: 12px; white-space: nowrap; filter: drop-shadow(0 0 2px black) drop-shadow(0 0 1px black); pointer-events: none }
 
 /* Lines and lettering are sized in --unit, so they look the same at any zoom, and on a phone. */

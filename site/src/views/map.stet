@@ -67,6 +67,7 @@ pub view MapPanel() {
   <section
     id="map"
     class="panel map-panel"
+    class.with-task={desk.open_task is not none}
     aria-label="Map"
     tabindex="-1"
     on.keydown.enter={if event.target_is_self and outlining.can_finish { outlining.finish() }}

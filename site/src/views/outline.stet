@@ -73,11 +73,12 @@ view Corner(index: Int, corner: Point, on.steer: Point) {
     event.stop_propagation()
   }
 
+  // The map follows the focus to a corner, so Tab passes them by while it's showing a task.
   <circle
     id="corner-{index}"
     class="corner"
     role="button"
-    tabindex="0"
+    tabindex={if desk.open_task is none { 0 } else { -1 }}
     aria-label="Corner {index + 1}"
     cx={corner.x}
     cy={corner.y}
