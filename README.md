@@ -9,10 +9,6 @@ It's a web page with no server, written in Stet. Stet's pages are experimental, 
     stet prove
     stet release        # writes the site to site/dist
 
-## A question for the owner
-
-**Should the part of a village that's outside the outline count?** The ticket for "Villages first" gives a village every cell within its radius, but the brief says that clouds outside the outlined area have no effect on the ranking. Where the outline cuts through a village, both can't hold. The brief's rule is kept: only the village's cells inside the area count, for the order and for the share. So "Villages 100%" then means all of the part that's inside. To count the whole village, outline all of it.
-
 ## Using it
 
 1. **Outline an area.** Draw one, drag the corners of the one that's there, or choose a place. With a keyboard, Tab to a corner: the arrows move it, Enter adds another, and Delete removes it. The **solid yellow line** goes round the outlined area, which is just the ground that's counted, and the rest is dimmed. Clouds outside the outlined area make no difference. The **thin dashed line** between your corners is a guide, which chooses the cells.
@@ -27,6 +23,7 @@ Click a scene in the timeline or the table to see it by itself. Changes can be u
 
 **Your villages** are those whose center lies in a cell of your area. A village's ground is the area's cells whose centers are within its radius. A pair's village ground is as much of your villages' ground as is clear in both of its scenes.
 
+- Where the outline cuts through a village, only the part inside counts, for the order and for the share. So "Villages 100%" then means all of that part. To count the whole village, outline all of it.
 - Each of the best pairs says what share of your villages' ground that is, as in "Villages 84%", whether the switch is on or off. It's rounded like the other shares. Several villages have one share, of all their cells together. With no village, no share is shown.
 - With "Villages first" on, the pairs with the most village ground come first. Ties keep the usual order: the most ground, then the sharper, then the closer in time.
 - The first pair is still the best pair, so it's in use when you've chosen no scenes, or none of yours passes the filters. The headline, the suggestions and the tasks follow from the scenes in use. The switch has no say in a stand-in, or in the table of single scenes.
@@ -65,7 +62,7 @@ On the page:
 
 - The "Mapping tasks" panel lists the tasks and adds them up, and each scene in use says how many need it. "Show tasks" draws the squares that have any, named where there's room.
 - Opening a task zooms to its square, shows only its two scenes, and picks out its ground. That changes no choice or figure, and is no step to undo. Back closes it and shows the whole map. It also closes on drawing, looking at a scene by itself, Undo, Redo, or any change that can be undone.
-- The address holds the open task. A link to a task that its choices don't give opens with those choices and no task open.
+- The address holds the open task. A link to a task that its choices don't give opens with those choices, no task open and no message.
 - "Download the tasks" saves them all, in order, as tasks-DATE.csv, where DATE is the disaster's. Its columns are `task,before,before_taken,after,after_taken,hectares,can_trace,link`.
 
 Where the ticket was silent:
@@ -106,6 +103,8 @@ Where the ticket was silent:
 - Where dots overlap in the timeline, the one on top wins, which is the later scene. One that's wholly covered can still be opened by the keys, or from the table.
 - While you hold a corner, the panels keep the room that they had. If they grow, the foot of the last one is cut off until you let go.
 - A reload forgets an unfinished outline, since the address only holds finished ones.
+- A reload forgets the steps that could be undone.
+- A zoomed map can't be dragged while you're drawing.
 
 ## The rules, and what's proved
 

@@ -62,6 +62,14 @@ test "a village that the outline cuts through counts while its center is in, for
   expect_pairs(open_tab("/#{link.write(asked)}"), known)
 }
 
+test "a pair that misses only the part of Fenbeck outside the outline shows all of the villages" {
+  set_time_limit(2m)
+  tab = open_tab("/#{link.write(rectangle(590, 120, 790, 330))}")
+  tab.click("Villages first")
+  expect pair_rows(tab)[..2]
+    == ["Heron 171, Heron 174, Villages 100%, 92%", "Heron 172, Heron 174, Villages 100%, 91%"]
+}
+
 test "the switch is off at first, and brings up the pairs that show the village" {
   set_time_limit(2m)
   tab = open_tab("/")
