@@ -74,11 +74,24 @@ Where the ticket was silent:
 - On a wide screen, the map stays in view as you scroll down to the tasks. A task that has the keyboard's focus is lit too.
 - On a narrow map, 1 km squares are only named once you zoom in. "Show tasks" isn't kept in the address.
 
+## The controls
+
+These must always hold:
+
+- A corner that you drag follows your pointer. The map stays still under it unless you scroll or zoom, so the same drag gives the same outline however far the page is scrolled.
+- What you open is what you pressed, and you can see its heading. An open task's ground stays in sight on your way to its divider.
+- An unfinished outline is only lost by a reload, or when you mean to give it up.
+
+In detail:
+
+- Opening a task or a scene scrolls the page until its whole heading is in the window, with the top of the map under it. That goes for a task's link too, though a reload keeps your place in the page.
+- A press on any part of a dot that shows in the timeline, or on its ring, opens that scene, and the tip there names it. So does a near miss of a dot that stands alone.
+- A double click does what one click does on the drawing's button, whichever label it has, and on a suggestion's "Add".
+
 ## Where the brief was silent
 
 - **A scene from the day of the disaster is on neither side,** since it could show the ground in either state.
 - Cells are 200 m across. One is in the area if its center is inside the dashed guide. It's clear in a scene only if all of it is inside the scene and out of the cloud. A cloud's shadow doesn't hide it.
-- While you hold a corner, the map stays still unless you scroll or zoom it. So the same drag gives the same outline however far the page is scrolled.
 - The solid line and the dimming follow the outer edges of those cells, round every piece and every gap, and keep up with a drag. An outline that holds no cell shows only its guide and handles, on a map that's all dimmed.
 - Age is counted from the disaster, with a limit of up to 180 days on each side.
 - Pairs that show the same amount of ground are ordered by sharpness, and then by how close in time their scenes are.
@@ -88,10 +101,7 @@ Where the ticket was silent:
 - Scenes that you've chosen stay chosen as you move a corner or a filter, and stop counting while a filter shuts them out. Adding or removing a scene keeps any that are shut out at the time. Choosing a pair, or a new outline, starts afresh.
 - If chosen scenes pass the filters on just one side, they stay in use, and one scene **stands in** on the other. It's the usable scene that makes the most ground comparable with them, even if that's none. A tie goes to the sharper, then the one nearer the disaster, then the catalog's order. If that side has no usable scene, nothing is in use, and your choices are kept. If no chosen scene passes on either side, the best pair takes over.
 - A stand-in gives way when a chosen scene on its side passes again. Adding or removing a scene makes the stand-in, or the best pair, chosen.
-- Opening a task or a scene scrolls the page until its whole heading is in the window, with the top of the map under it. That goes for a task's link too, though a reload keeps your place in the page.
 - An unfinished outline is kept until you finish it or give up, by Escape or "Stop drawing". If anything else interrupts it, "Keep drawing" goes back to it. While you draw, Undo takes back a corner.
-- A press on any part of a dot that shows in the timeline, or on its ring, opens that scene, and the tip there names it. So does a near miss of a dot that stands alone.
-- A double click does what one click does on the drawing's button, whichever label it has, and on a suggestion's "Add".
 - The address follows the page within a moment, even after a damaged link. An address with no link opens the example.
 - Percentages round down, so 100% means that there are no holes.
 - The date can be from 2000 to 2099. The flood comes on that day, and the scenes repeat every 365 days, so there are always some on both sides.
@@ -159,6 +169,8 @@ These are proved for every catalog, area, date and choice of filters. A **usable
   - every task, the totals and the download, on the example and on the whole map with twelve scenes chosen
   - the squares that are drawn, the ground that's lit or picked out, and the zoom to a square
   - the pairs, the holes, the suggestions, the scenes in use, the tasks and both downloads after each step of two long sessions (site/src/desk.tests)
+
+The rules under "The controls" are only tested too, in windows from a small phone's to a large screen's. Tests drag corners to random points at many scrolls, open tasks and scenes in every way, point at the middle and the edges of every dot, press the drawing's button twice by mouse and by touch, and tab to and from the divider for each of the example's tasks.
 
 Page tests also sample the pictures' pixels, and try drawing, every button in the middle of a drawing, a long tip on a phone, the switch by keys and by touch, interrupted drags, two fingers, the keys on a zoomed map, undo and links. After every event in any of them, `tested claim`s check that the scenes in use, if there are any, pass the filters and include every chosen scene that does, that the tasks add up to the headline's ground (desk.stet), and that the address opens what the page shows or is about to be written (sharing.stet).
 

@@ -1,5 +1,7 @@
 # Reviews
 
+The six bugs in these two reviews have since been fixed, and README.md has the owner's answers to their questions.
+
 ## 2027-01-09, at b21e162
 
 There are three bugs, all in the controls. I found no wrong figure, ranking, suggestion or task.
