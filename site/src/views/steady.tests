@@ -1,7 +1,8 @@
 import random
 import test_tabs { BrowserTab, css, wait }
-import ../pages { corners_shown, headline, is_near, middle_of, open_window, point_in_window }
-import ../pages { scroll_to }
+import ../pages {
+  corners_shown, headline, is_near, middle_of, open_window, point_in_window, scroll_to,
+}
 import ../rules/grid { Point }
 
 with test_tabs
