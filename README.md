@@ -110,6 +110,7 @@ In detail:
 
 - A later suggestion may leave an earlier scene spare. It stays in use until you remove it.
 - In a wide but short window, the map stays in view as you scroll, so the foot of the timeline only shows once you reach the end of the panels beside it.
+- On a phone held sideways, part of an open task's ground scrolls out of sight while the focus is on the zoom's buttons or the switches under the map.
 - Where dots overlap in the timeline, the one on top wins, which is the later scene. One that's wholly covered can still be opened by the keys, or from the table.
 - While you hold a corner, the panels keep the room that they had. If they grow, the foot of the last one is cut off until you let go.
 - A reload forgets an unfinished outline, since the address only holds finished ones.
