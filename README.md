@@ -161,7 +161,7 @@ These are proved for every catalog, area, date and choice of filters. A **usable
 - how a square's or a task's name is written, and that a link opens its task
 - when an open task closes
 - which listing is called misleading
-- all that the page shows and does. Page tests compare it with a plain model (site/src/model.tests), which works out the scenes' dates for itself. They read back:
+- all that the page shows and does. Page tests compare it with a plain model (site/src/testing/model.tests), which works out the scenes' dates for itself. They read back:
   - the figures and hatched cells, and the pairs on leap days and at both ends of the range of dates
   - the ground inside the solid line as it's drawn, and outside the dimming, for outlines with pieces, with gaps and drawn at random, and during a drag
   - the villages' shares and the pairs' order, with the switch on and off, for no village, one, six, and one that the outline cuts through

@@ -1,14 +1,14 @@
 import test_tabs { css, open_tab }
 import time { Date }
-import ./model { Model }
-import ./pages { expect_ranking }
+import ./testing/comparisons { expect_pairs }
+import ./testing/model { Model }
 
 with test_tabs
 
 test "the page opens on an example, with its best pair chosen" {
   set_time_limit(2m)
   tab = open_tab("/")
-  expect_ranking(tab, model.opening())
+  expect_pairs(tab, Model(model.opening()))
   expect tab.texts(css(".pair[aria-pressed=true] .place")) == ["1"]
   tab.click(css(".pairs li:nth-child(3) button"))
   expect tab.texts(css(".pair[aria-pressed=true] .place")) == ["3"]
@@ -31,18 +31,18 @@ test "the date and each filter change the ranking" {
   var asked = model.opening()
   tab.type("Date of the disaster", "2027-01-08")
   asked.event = Date { year: 2027, month: 1, day: 8 }
-  expect_ranking(tab, asked)
+  expect_pairs(tab, Model(asked))
   tab.type("Days before", "100")
   tab.type("Days after", "45")
   asked.filters.max_days_before = 100
   asked.filters.max_days_after = 45
-  expect_ranking(tab, asked)
+  expect_pairs(tab, Model(asked))
   tab.type("Sharpness", "50 cm or sharper")
   asked.filters.max_pixel_cm = 50
-  expect_ranking(tab, asked)
+  expect_pairs(tab, Model(asked))
   tab.click("Tracing allowed")
   asked.filters.must_allow_tracing = false
-  expect_ranking(tab, asked)
+  expect_pairs(tab, Model(asked))
 }
 
 test "a leap day, and each end of the range, has the right scenes on each side" {
@@ -56,7 +56,7 @@ test "a leap day, and each end of the range, has the right scenes on each side" 
   for day in ["2000-01-01", "2000-02-29", "2028-02-29", "2099-12-31"] {
     tab.type("Date of the disaster", day)
     asked.event = Date.parse(day) else panic("that's no date")
-    expect_ranking(tab, asked)
+    expect_pairs(tab, Model(asked))
   }
 }
 
@@ -66,7 +66,7 @@ test "a date that's out of range is explained, and changes nothing" {
   for day in ["1999-01-08", "1999-12-31", "2100-01-01"] {
     tab.type(css("input[type=date]"), day)
     expect tab.is_visible("Enter a date from 2000 to 2099.")
-    expect_ranking(tab, model.opening())
+    expect_pairs(tab, Model(model.opening()))
   }
 
   tab.focus("Sharpness")

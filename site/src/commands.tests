@@ -1,6 +1,6 @@
 import test_tabs { css, open_tab }
-import ./model
-import ./pages { expect_ranking }
+import ./testing/comparisons { expect_pairs }
+import ./testing/model { Model }
 
 with test_tabs
 
@@ -21,7 +21,7 @@ test "a whole drag, a whole date and a filter are each one step to undo and redo
   expect tab.value("Date of the disaster") == "2026-09-14"
   tab.press("ctrl+z")
   expect tab.is_disabled("Undo")
-  expect_ranking(tab, model.opening())
+  expect_pairs(tab, Model(model.opening()))
   for _ in 0..3 { tab.click("Redo") }
   expect tab.texts(css(".summary, .pair")) == changed and tab.is_disabled("Redo")
 }

@@ -2,8 +2,9 @@
 // compared with the model after every step.
 import random { Rng }
 import test_tabs { BrowserTab, css, open_tab }
-import ./model { Model }
-import ./pages { expect_coverage, expect_in_use, expect_pairs, expect_tasks, ids_named }
+import ./testing/comparisons { expect_coverage, expect_in_use, expect_pairs, expect_tasks }
+import ./testing/model { Model }
+import ./testing/readings { ids_named }
 
 with test_tabs
 

@@ -1,8 +1,10 @@
 import test_tabs { css, open_tab, wait }
 import time { Date }
 import ./mission { Mission }
-import ./model { Model }
-import ./pages { expect_coverage, expect_ranking, headline, open_task, task_bar }
+import ./testing/comparisons { expect_coverage, expect_pairs }
+import ./testing/model { Model }
+import ./testing/readings { headline, task_bar }
+import ./testing/steps { open_task }
 
 with test_tabs
 
@@ -36,7 +38,7 @@ test "a link's own landscape, area and date are ranked, and picks that don't exi
   tab.visit("/#{link.write(asked)}")
   known = Model(asked)
   expect tab.value("Date of the disaster") == "2030-02-03"
-  expect_ranking(tab, asked)
+  expect_pairs(tab, known)
   expect_coverage(tab, known, known.pairs()[0])
 }
 
@@ -44,7 +46,7 @@ test "a damaged link is reported, and the example opens" {
   set_time_limit(2m)
   tab = open_tab("/#eyJzZWVk")
   expect tab.is_visible("That link is damaged, so it wasn't opened.")
-  expect_ranking(tab, model.opening())
+  expect_pairs(tab, Model(model.opening()))
 }
 
 test "a drag that was given up doesn't come back with a reload" {

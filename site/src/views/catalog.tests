@@ -2,9 +2,10 @@ import test_tabs { BrowserTab, css, open_tab }
 import time { Date }
 import ../link
 import ../mission { Mission }
-import ../model { Model }
-import ../pages { cells_drawn, expect_coverage }
 import ../rules/grid { Point }
+import ../testing/comparisons { expect_coverage }
+import ../testing/drawings { cells_drawn }
+import ../testing/model { Model }
 
 with test_tabs
 

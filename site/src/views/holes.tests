@@ -1,9 +1,11 @@
 import test_tabs { BrowserTab, css, open_tab }
 import ../link
 import ../mission { Mission }
-import ../model { Model }
-import ../pages { cells_drawn, expect_coverage, headline, ids_named }
 import ../rules/scene { Filters }
+import ../testing/comparisons { expect_coverage }
+import ../testing/drawings { cells_drawn }
+import ../testing/model { Model }
+import ../testing/readings { headline, ids_named }
 
 with test_tabs
 

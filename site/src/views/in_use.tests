@@ -1,8 +1,9 @@
 import test_tabs { BrowserTab, css, open_tab }
 import time { Date }
 import ../link
-import ../model { Model }
-import ../pages { expect_in_use, headline }
+import ../testing/comparisons { expect_in_use }
+import ../testing/model { Model }
+import ../testing/readings { headline }
 
 with test_tabs
 

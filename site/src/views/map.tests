@@ -1,7 +1,8 @@
 import test_tabs { BrowserTab, TestColor, css, open_tab, wait }
-import ../model { Model }
-import ../pages { cells_drawn, color_of, expect_coverage, is_cloud }
 import ../rules/grid
+import ../testing/comparisons { expect_coverage }
+import ../testing/drawings { cells_drawn, color_of, is_cloud }
+import ../testing/model { Model }
 import ../world/geometry
 import ../world/landscape { Landscape }
 

@@ -1,10 +1,12 @@
 import test_tabs { BrowserTab, css, open_tab, wait }
 import ../link
 import ../mission { Mission }
-import ../model { Model }
-import ../pages { cells_drawn, color_of, headline, is_cloud, open_task, task_bar, task_totals }
 import ../rules/squares
-import ../strokes { cells_inside, strokes_drawn }
+import ../testing/drawings { cells_drawn, color_of, is_cloud }
+import ../testing/model { Model }
+import ../testing/readings { headline, task_bar, task_totals }
+import ../testing/steps { open_task }
+import ../testing/strokes { cells_inside, strokes_drawn }
 
 with test_tabs
 

@@ -1,8 +1,9 @@
 // What's in the window once a task or a scene has been opened.
 import test_tabs { BrowserTab, css, wait }
 import ../link
-import ../model { Model }
-import ../pages { expect_in_window, open_window, scroll_to, task_bar }
+import ../testing/model { Model }
+import ../testing/readings { task_bar }
+import ../testing/windows { expect_in_window, open_window, scroll_to }
 
 with test_tabs
 

@@ -1,9 +1,11 @@
 import test_tabs { BrowserTab, css, open_tab, wait }
 import ../link
 import ../mission { Mission }
-import ../model { Model }
 import ../rules/grid { Point }
-import ../pages { corners_shown, expect_coverage, expect_ranking, is_near, open_window, scroll_to }
+import ../testing/comparisons { expect_coverage, expect_pairs }
+import ../testing/drawings { corners_shown, is_near }
+import ../testing/model { Model }
+import ../testing/windows { open_window, scroll_to }
 
 with test_tabs
 
@@ -16,9 +18,8 @@ fn click_map(tab: BrowserTab, points: [(F64, F64)]) {
 }
 
 fn expect_figures_follow_outline(tab: BrowserTab) {
-  asked = Mission { ..model.opening(), corners: corners_shown(tab) }
-  known = Model(asked)
-  expect_ranking(tab, asked)
+  known = Model(Mission { ..model.opening(), corners: corners_shown(tab) })
+  expect_pairs(tab, known)
   expect_coverage(tab, known, known.pairs()[0])
 }
 

@@ -2,11 +2,12 @@ import random
 import test_tabs { BrowserTab, css, open_tab }
 import ../link
 import ../mission { Mission }
-import ../model
-import ../pages { cells_drawn, headline }
 import ../rules/area { Area }
 import ../rules/grid { Across, Down, Point }
-import ../strokes { Stroke, cells_inside, is_inside, strokes_drawn }
+import ../testing/drawings { cells_drawn }
+import ../testing/model
+import ../testing/readings { headline }
+import ../testing/strokes { Stroke, cells_inside, is_inside, strokes_drawn }
 
 with test_tabs
 

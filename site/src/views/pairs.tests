@@ -1,9 +1,10 @@
 import test_tabs { BrowserTab, css, open_blank_tab, open_tab, wait }
 import ../link
 import ../mission { Mission }
-import ../model { Model }
-import ../pages { downloaded_tasks, expect_pairs, headline, ids_named, task_bar, task_totals }
 import ../rules/grid { Point }
+import ../testing/comparisons { expect_pairs }
+import ../testing/model { Model }
+import ../testing/readings { downloaded_tasks, headline, ids_named, task_bar, task_totals }
 import ../world/landscape
 
 with test_tabs

@@ -1,9 +1,9 @@
 import random
 import test_tabs { BrowserTab, css, wait }
-import ../pages {
-  corners_shown, headline, is_near, middle_of, open_window, point_in_window, scroll_to,
-}
 import ../rules/grid { Point }
+import ../testing/drawings { corners_shown, is_near }
+import ../testing/readings { headline }
+import ../testing/windows { middle_of, open_window, point_in_window, scroll_to }
 
 with test_tabs
 

@@ -1,8 +1,10 @@
 import test_tabs { BrowserTab, css, open_tab, wait }
 import ../link
 import ../mission { Mission }
-import ../model { Model }
-import ../pages { cells_drawn, downloaded_tasks, expect_tasks, task_bar, task_rows, task_totals }
+import ../testing/comparisons { expect_tasks }
+import ../testing/drawings { cells_drawn }
+import ../testing/model { Model }
+import ../testing/readings { downloaded_tasks, task_bar, task_rows, task_totals }
 
 with test_tabs
 

@@ -1,6 +1,6 @@
 import test_tabs { BrowserTab, css, open_tab, role, wait }
-import ../model { Model }
-import ../pages { middle_of, open_window, point_in_window, scroll_to }
+import ../testing/model { Model }
+import ../testing/windows { middle_of, open_window, point_in_window, scroll_to }
 
 with test_tabs
 

@@ -2,11 +2,11 @@
 // villages and year of scenes, and the outline's cells, as given, and shares no other code with the
 // program.
 import time { Date }
-import ./mission { Mission }
-import ./rules/area { Area }
-import ./rules/scene { Scene }
-import ./world/archive { Archive }
-import ./world/landscape { Landscape, Village }
+import ../mission { Mission }
+import ../rules/area { Area }
+import ../rules/scene { Scene }
+import ../world/archive { Archive }
+import ../world/landscape { Landscape, Village }
 
 pub data Model {
   asked: Mission,
