@@ -1,11 +1,9 @@
-import ./sketches { event, filters, first_cells, sketch }
+import ./sketches { event, filters, first_cells, locked, sketch }
 
 test "only a filter that's hiding useful ground is named" {
-  var locked = sketch(6, 5, "###...")
-  locked.listing.permission = :view_only
   scenes = [
     sketch(1, -5, "......"), sketch(2, 5, ".#####"), sketch(3, -100, "......"),
-    sketch(4, 40, "...###"), sketch(5, 5, "#.####", pixel_cm: 1000), locked,
+    sketch(4, 40, "...###"), sketch(5, 5, "#.####", pixel_cm: 1000), locked(sketch(6, 5, "###...")),
   ]
   expect advise(scenes, first_cells(6), event, filters).map(it => (it.loosening, it.gain)) == [
     (Loosening { any_sharpness: true }, 1),
@@ -41,9 +39,8 @@ fn tips_for(needs: [Str]) -> Text {
     strip = "#".repeat(cell) + "."
     pixel_cm = if need.has('s') { 1000 } else { 50 }
     scenes.push(sketch(2 * cell, if need.has('b') { -180 } else { -5 }, strip, pixel_cm: pixel_cm))
-    var after = sketch(2 * cell + 1, if need.has('a') { 180 } else { 5 }, strip)
-    if need.has('t') { after.listing.permission = :view_only }
-    scenes.push(after)
+    after = sketch(2 * cell + 1, if need.has('a') { 180 } else { 5 }, strip)
+    scenes.push(if need.has('t') { locked(after) } else { after })
   }
 
   advise(scenes, first_cells(needs.size), event, filters)

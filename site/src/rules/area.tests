@@ -1,6 +1,4 @@
-import ./grid { Across, Down }
-
-fn outline(corners: [(Across, Down)]) -> List<Point> { corners.map(((x, y)) => Point { x, y }) }
+import ./sketches { outline }
 
 test "a rectangle has the cells whose centers it holds" {
   expect Area(outline([(12, 4), (38, 4), (38, 16), (12, 16)])).cells == [1, 2, 3, 121, 122, 123]

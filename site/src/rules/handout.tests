@@ -1,5 +1,5 @@
 import ./scene { Filters, Scene }
-import ./sketches { first_cells, sketch }
+import ./sketches { first_cells, locked, sketch }
 
 // At 1 km, a square takes five cells of a strip.
 fn tasks_of(cells: Int, scenes: [Scene], plan: [Int]) -> List<Task> {
@@ -13,10 +13,6 @@ fn handed(cells: Int, scenes: [Scene]) -> List<Text> {
     spots = it.spots.map(spot => "{spot}").join(" ")
     "{it.name()} on {it.before.id}+{it.after.id}{if it.can_trace() { "" } else { " to look" }}: {spots}"
   })
-}
-
-fn locked(scene: Scene) -> Scene {
-  Scene { ..scene, listing: Listing { ..scene.listing, permission: :view_only } }
 }
 
 test "each square goes to its own best pair, and one with no comparable ground has no task" {

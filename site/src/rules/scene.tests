@@ -1,4 +1,4 @@
-import ./sketches { event, filters, listing }
+import ./sketches { event, filters, listing, locked, sketch }
 
 test "a scene from the day of the event is on neither side" {
   expect listing(1, -1).judge(event, filters) == :usable(:before)
@@ -16,9 +16,9 @@ test "each limit lets in a scene that just meets it" {
 }
 
 test "a scene that can't be traced is only used when tracing isn't needed" {
-  locked = Listing { ..listing(1, 5), permission: :view_only }
-  expect locked.judge(event, filters) == :excluded(:no_tracing)
-  expect locked.judge(event, Filters { ..filters, must_allow_tracing: false }) == :usable(:after)
+  forbidden = locked(sketch(1, 5, ".")).listing
+  expect forbidden.judge(event, filters) == :excluded(:no_tracing)
+  expect forbidden.judge(event, Filters { ..filters, must_allow_tracing: false }) == :usable(:after)
 }
 
 test "the ends of the calendar are judged like any other day" {

@@ -3,7 +3,7 @@
 import bitset { BitSet }
 import time { Date }
 import ./area { Area }
-import ./grid { Point }
+import ./grid { Across, Down, Point }
 import ./scene { Filters, Listing, Scene }
 import ./survey { Survey }
 
@@ -29,6 +29,13 @@ pub fn sketch(id: Int, days: Int, strip: Str, pixel_cm: Int = 50) -> Scene {
 
   Scene { listing: listing(id, days, pixel_cm: pixel_cm), clear }
 }
+
+// The same scene, with tracing forbidden.
+pub fn locked(scene: Scene) -> Scene {
+  Scene { ..scene, listing: Listing { ..scene.listing, permission: :view_only } }
+}
+
+pub fn outline(corners: [(Across, Down)]) -> List<Point> { corners.map(((x, y)) => Point { x, y }) }
 
 // The first cells of the top row.
 pub fn first_cells(count: Int) -> Area {

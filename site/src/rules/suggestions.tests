@@ -1,6 +1,6 @@
 import ./ranking
 import ./scene { Scene }
-import ./sketches { sketch, survey_of }
+import ./sketches { locked, sketch, survey_of }
 
 fn suggested(cells: Int, scenes: [Scene]) -> List<(List<Int>, Int)> {
   suggest(survey_of(cells, scenes), [1, 2]).map(step => (step.scenes.map(it => it.id), step.gain))
@@ -38,11 +38,14 @@ test "two scenes only come first if they gain more than twice what one does" {
 }
 
 test "a scene that would fill every hole isn't suggested while any filter shuts it out" {
-  var locked = sketch(3, 6, "..")
-  locked.listing.permission = :view_only
   expect suggested(2, [
-    sketch(1, -5, ".#"), sketch(2, 5, ".#"), locked, sketch(4, 0, ".."), sketch(5, 31, ".."),
-    sketch(6, 6, "..", pixel_cm: 301), sketch(7, -6, ".."),
+    sketch(1, -5, ".#"),
+    sketch(2, 5, ".#"),
+    locked(sketch(3, 6, "..")),
+    sketch(4, 0, ".."),
+    sketch(5, 31, ".."),
+    sketch(6, 6, "..", pixel_cm: 301),
+    sketch(7, -6, ".."),
   ]).is_empty()
 }
 

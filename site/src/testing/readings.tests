@@ -5,6 +5,11 @@ import ./model { Model }
 // As in "85%, 30.68 km² of 35.84 km²".
 pub fn headline(tab: BrowserTab) -> Text { tab.texts(css(".summary b, .summary small")).join(", ") }
 
+pub fn names_in_use(tab: BrowserTab) -> List<Text> { tab.texts(css(".in-use .scene-line b")) }
+
+// Each tip's words, followed by its gain.
+pub fn tips(tab: BrowserTab) -> List<Text> { tab.texts(css(".leftovers li > *")) }
+
 pub fn ids_named(tab: BrowserTab, known: Model, selector: Str) -> List<Int> {
   tab.texts(css("{selector} .scene-line b")).map(name => known.id_of(name))
 }

@@ -2,7 +2,25 @@
 import test_tabs { BrowserTab, css }
 
 // Turns the list's pages until it comes to the task.
-pub fn open_task(tab: BrowserTab, name: Str) {
+pub fn turn_to_task(tab: BrowserTab, name: Str) {
   while tab.count("Open {name}") == 0 { tab.click(css("#tasks [aria-label='Next page']")) }
+}
+
+pub fn open_task(tab: BrowserTab, name: Str) {
+  turn_to_task(tab, name)
   tab.click("Open {name}")
+}
+
+// Chooses from the menu of places.
+pub fn go_to(tab: BrowserTab, place: Str) {
+  tab.click("Places")
+  tab.click(place)
+}
+
+// A scene's dot in the timeline.
+pub fn dot_of(name: Str) -> Text { css(".dot[aria-label^='{name},']") }
+
+pub fn use_scene(tab: BrowserTab, name: Str) {
+  tab.click(dot_of(name))
+  tab.click("Use this scene")
 }

@@ -14,6 +14,12 @@ pub fn scroll_to(tab: BrowserTab, top: F64) {
   wait(1s)
 }
 
+// In a wide but short window, the timeline only shows at the end of the panels beside it. This
+// leaves `room` for it above the table that follows them.
+pub fn scroll_to_timeline(tab: BrowserTab, room: F64 = 500.0) {
+  scroll_to(tab, tab.bounding_box(css(".catalog")).y - tab.bounding_box(css("html")).y - room)
+}
+
 // Moves the pointer to a point of the window, whatever is there.
 pub fn point_in_window(tab: BrowserTab, x: F64, y: F64) {
   tab.point_at(css("html"), x, y - tab.bounding_box(css("html")).y)

@@ -2,10 +2,11 @@ import test_tabs { BrowserTab, css, open_tab }
 import time { Date }
 import ../link
 import ../mission { Mission }
-import ../rules/grid { Point }
+import ../rules/sketches { outline }
 import ../testing/comparisons { expect_coverage }
 import ../testing/drawings { cells_drawn }
 import ../testing/model { Model }
+import ../testing/steps { go_to }
 
 with test_tabs
 
@@ -42,12 +43,7 @@ fn rows_for(known: Model, ids: [Int]) -> List<Text> {
 fn small_area() -> Mission {
   Mission {
     ..model.opening(),
-    corners: [
-      Point { x: 600, y: 400 },
-      Point { x: 620, y: 400 },
-      Point { x: 620, y: 420 },
-      Point { x: 600, y: 420 },
-    ],
+    corners: outline([(600, 400), (620, 400), (620, 420), (600, 420)]),
     event: Date { year: 2026, month: 9, day: 16 },
   }
 }
@@ -137,7 +133,6 @@ test "a misleading listing is pointed out, and its cloud is shown" {
   expect tab.texts(css(".inspection .badge")) == ["In use"]
 
   // No scene takes in the whole map and still overstates it.
-  tab.click("Places")
-  tab.click("The whole map")
+  go_to(tab, "The whole map")
   expect tab.count(css(".misleading")) == 0 and tab.count(css(".inspection")) == 0
 }

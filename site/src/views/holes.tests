@@ -5,7 +5,7 @@ import ../rules/scene { Filters }
 import ../testing/comparisons { expect_coverage }
 import ../testing/drawings { cells_drawn }
 import ../testing/model { Model }
-import ../testing/readings { headline, ids_named }
+import ../testing/readings { headline, ids_named, names_in_use, tips }
 
 with test_tabs
 
@@ -67,14 +67,14 @@ test "a scene that's shut out stays chosen while others are added and removed" {
   tab = open_tab("/")
   tab.click("Add 2")
   tab.type("Days before", "56")
-  expect tab.texts(css(".in-use b")) == ["Plover 159", "Heron 174", "Heron 176"]
+  expect names_in_use(tab) == ["Plover 159", "Heron 174", "Heron 176"]
   tab.click("Heron 172")
   tab.click("Use this scene")
   tab.click("Remove Heron 176")
   suggested = tab.texts(css(".steps li:first-child .scene-line b"))
   tab.click(css(".steps li:first-child button"))
   tab.type("Days before", "60")
-  expect tab.texts(css(".in-use b")).sorted()
+  expect names_in_use(tab).sorted()
     == (suggested + ["Plover 157", "Plover 159", "Heron 172", "Heron 174"]).sorted()
 }
 
@@ -122,9 +122,6 @@ test "each tip says which filter it loosens and what that gains, and changes no 
     tab.click("Undo")
   }
 }
-
-// Each tip's words, followed by its gain.
-fn tips(tab: BrowserTab) -> List<Text> { tab.texts(css(".leftovers li > *")) }
 
 fn filters_shown(tab: BrowserTab) -> Text {
   limits = ["Sharpness", "Days before", "Days after"].map(label => tab.value(label)).join(" ")

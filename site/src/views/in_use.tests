@@ -3,7 +3,7 @@ import time { Date }
 import ../link
 import ../testing/comparisons { expect_in_use }
 import ../testing/model { Model }
-import ../testing/readings { headline }
+import ../testing/readings { headline, names_in_use, tips }
 
 with test_tabs
 
@@ -58,8 +58,6 @@ test "the download follows a scene that stands in, and there's none without a pa
   asked.filters.max_days_after = 1
   expect_in_use(tab, Model(asked), [])
 }
-
-fn names_in_use(tab: BrowserTab) -> List<Text> { tab.texts(css(".in-use b")) }
 
 test "a filter that empties one side costs no scene that was chosen on the other" {
   set_time_limit(2m)
@@ -127,7 +125,7 @@ test "choices outlast the best pair taking over, and a side with no usable scene
   known = Model(asked)
   expect_in_use(tab, known, ids_of(known, ["Heron 172", "Heron 174"]))
   expect headline(tab) == "74%, 26.60 km² of 35.84 km²"
-  expect tab.texts(css(".leftovers li > *")) == ["Look 180 days after", "+1.84 km²"]
+  expect tips(tab) == ["Look 180 days after", "+1.84 km²"]
   tab.type("Days before", "60")
   tab.type("Days after", "1")
   expect names_in_use(tab).is_empty()

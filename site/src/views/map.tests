@@ -3,6 +3,7 @@ import ../rules/grid
 import ../testing/comparisons { expect_coverage }
 import ../testing/drawings { cells_drawn, color_of, is_cloud }
 import ../testing/model { Model }
+import ../testing/steps { go_to }
 import ../world/geometry
 import ../world/landscape { Landscape }
 
@@ -128,8 +129,7 @@ test "a corner that's reached by Tab on a zoomed map is shown, and the map stays
   expect_in_sight(tab, "Corner 4")
 
   // The browser would scroll the page down to where this one was before the map moved.
-  tab.click("Places")
-  tab.click("The whole map")
+  go_to(tab, "The whole map")
   tab.click("Zoom in")
   tab.click("Zoom in")
   tab.press_in("Corner 2", "tab")

@@ -5,7 +5,7 @@ import ../rules/squares
 import ../testing/drawings { cells_drawn, color_of, is_cloud }
 import ../testing/model { Model }
 import ../testing/readings { headline, task_bar, task_totals }
-import ../testing/steps { open_task }
+import ../testing/steps { go_to, open_task }
 import ../testing/strokes { cells_inside, strokes_drawn }
 
 with test_tabs
@@ -115,10 +115,7 @@ test "a task closes on drawing, on looking at a scene, and on any change, and st
     :step => tab.click("Add")
     :pair => tab.click(css(".pairs li:first-child button"))
     :corner => tab.press_in("Corner 1", "left")
-    :place => {
-      tab.click("Places")
-      tab.click("The whole map")
-    }
+    :place => go_to(tab, "The whole map")
     :landscape => tab.click("New landscape")
   }
 

@@ -3,7 +3,8 @@ import test_tabs { BrowserTab, css, wait }
 import ../link
 import ../testing/model { Model }
 import ../testing/readings { task_bar }
-import ../testing/windows { expect_in_window, open_window, scroll_to }
+import ../testing/steps { turn_to_task }
+import ../testing/windows { expect_in_window, open_window, scroll_to, scroll_to_timeline }
 
 with test_tabs
 
@@ -40,11 +41,7 @@ test "whatever opens a task or a scene, from anywhere, shows its heading and the
         :task_by_keys => tab.press_in("Open G2-1", "enter")
         :task_by_link => tab.visit("/#{link.write(model.opening(), task: "H3-1")}")
         :dot => {
-          // In a wide but short window, the timeline only shows at the end of the panels.
-          scroll_to(
-            tab,
-            tab.bounding_box(css(".catalog")).y - tab.bounding_box(css("html")).y - 300.0,
-          )
+          scroll_to_timeline(tab, room: 300.0)
           tab.click("Heron 179, 19 days after: 94% clear (Can't be traced)")
         }
         :table_row => tab.click(css(".catalog tbody tr:last-child button"))
@@ -101,7 +98,7 @@ test "every task's ground stays in sight at each Tab, to its divider and back fr
   tasks = Model(model.opening()).tasks()
   expect tasks.size == 15
   for task in tasks {
-    if tab.count("Open {task.name}") == 0 { tab.click(css("#tasks [aria-label='Next page']")) }
+    turn_to_task(tab, task.name)
     tab.press_in("Open {task.name}", "enter")
     wait(1s)
     opened = ground_in_frame(tab)

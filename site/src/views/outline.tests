@@ -5,6 +5,7 @@ import ../rules/grid { Point }
 import ../testing/comparisons { expect_coverage, expect_pairs }
 import ../testing/drawings { corners_shown, is_near }
 import ../testing/model { Model }
+import ../testing/steps { go_to }
 import ../testing/windows { open_window, scroll_to }
 
 with test_tabs
@@ -125,12 +126,10 @@ test "a place can be chosen from the menu, even in the middle of drawing" {
   set_time_limit(2m)
   tab = open_tab("/")
   tab.click("Draw outline")
-  tab.click("Places")
-  tab.click("Around Osika")
+  go_to(tab, "Around Osika")
   expect corners_shown(tab)[0].x == 0
   expect_figures_follow_outline(tab)
-  tab.click("Places")
-  tab.click("The whole map")
+  go_to(tab, "The whole map")
   expect tab.has_text(css(".summary small"), "of 384.00 km²")
 }
 
@@ -140,8 +139,7 @@ test "a zoomed map goes back to show a place that's out of sight" {
   tab.click("Zoom in")
   tab.click("Zoom in")
   wait(1s)
-  tab.click("Places")
-  tab.click("Around Osika")
+  go_to(tab, "Around Osika")
   expect tab.is_disabled("Zoom out")
 }
 
@@ -239,8 +237,7 @@ test "only the controls that are meant to can take corners from an unfinished ou
   }
 
   expect pressed > 50
-  tab.click("Places")
-  tab.click("The whole map")
+  go_to(tab, "The whole map")
   expect_draft(tab, line)
   tab.visit("/#{link.write(mission.example(11))}")
   expect_draft(tab, line)

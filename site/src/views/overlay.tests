@@ -3,7 +3,8 @@ import test_tabs { BrowserTab, css, open_tab }
 import ../link
 import ../mission { Mission }
 import ../rules/area { Area }
-import ../rules/grid { Across, Down, Point }
+import ../rules/grid { Point }
+import ../rules/sketches { outline }
 import ../testing/drawings { cells_drawn }
 import ../testing/model
 import ../testing/readings { headline }
@@ -40,8 +41,6 @@ fn expect_outlined(tab: BrowserTab, corners: [Point]) {
       == List.filled_by(9600, it => Int(it))
   }
 }
-
-fn outline(corners: [(Across, Down)]) -> List<Point> { corners.map(((x, y)) => Point { x, y }) }
 
 fn open_outline(tab: BrowserTab, corners: [Point]) {
   tab.visit("/#{link.write(Mission { ..model.opening(), corners: copy corners })}")

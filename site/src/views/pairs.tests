@@ -1,10 +1,13 @@
 import test_tabs { BrowserTab, css, open_blank_tab, open_tab, wait }
 import ../link
 import ../mission { Mission }
-import ../rules/grid { Point }
+import ../rules/sketches { outline }
 import ../testing/comparisons { expect_pairs }
 import ../testing/model { Model }
-import ../testing/readings { downloaded_tasks, headline, ids_named, task_bar, task_totals }
+import ../testing/readings {
+  downloaded_tasks, headline, ids_named, names_in_use, task_bar, task_totals,
+}
+import ../testing/steps { go_to }
 import ../world/landscape
 
 with test_tabs
@@ -18,16 +21,9 @@ fn pair_rows(tab: BrowserTab) -> List<Text> {
 
 fn shares(tab: BrowserTab) -> List<Text> { tab.texts(css(".village-share")) }
 
-fn names_in_use(tab: BrowserTab) -> List<Text> { tab.texts(css(".in-use .scene-line b")) }
-
-fn go_to(tab: BrowserTab, place: Str) {
-  tab.click("Places")
-  tab.click(place)
-}
-
 fn rectangle(west: Int, north: Int, east: Int, south: Int) -> Mission {
-  corners = [(west, north), (east, north), (east, south), (west, south)]
-  Mission { ..model.opening(), corners: corners.map(((x, y)) => Point { x, y }) }
+  corners = outline([(west, north), (east, north), (east, south), (west, south)])
+  Mission { ..model.opening(), corners }
 }
 
 test "each pair says how much of the villages it shows" {

@@ -5,13 +5,9 @@ import ../testing/comparisons { expect_tasks }
 import ../testing/drawings { cells_drawn }
 import ../testing/model { Model }
 import ../testing/readings { downloaded_tasks, task_bar, task_rows, task_totals }
+import ../testing/steps { go_to, use_scene }
 
 with test_tabs
-
-fn use_scene(tab: BrowserTab, name: Str) {
-  tab.click(css(".dot[aria-label^='{name},']"))
-  tab.click("Use this scene")
-}
 
 fn rows_of(tab: BrowserTab, squares: [Str]) -> List<Text> {
   task_rows(tab).filter(row => squares.any(square => row.starts_with("{square}-")))
@@ -44,8 +40,7 @@ test "the size outlasts a new outline, a new landscape and a reload" {
   set_time_limit(2m)
   tab = open_tab("/")
   tab.type("Square size", "4 km")
-  tab.click("Places")
-  tab.click("The whole map")
+  go_to(tab, "The whole map")
   tab.click("New landscape")
   wait(1s)
   tab.reload()
@@ -175,8 +170,7 @@ test "the download has every task in order, each with a whole address that opens
   query = rows[0][7].cut('?').1 else panic("the link has lost part of the address")
   expect task_bar(open_tab("/?{query}", browser: "volunteer")).starts_with("G2-1, 0.76 km², ")
 
-  tab.click("Places")
-  tab.click("The whole map")
+  go_to(tab, "The whole map")
   tab.type("Square size", "1 km")
   all = downloaded_tasks(tab, "tasks-2026-09-14.csv")
   expect (all.size, all[0][0], all[250][0], hectares(all)) == (251, "D1-1", "P16-1", 18856)

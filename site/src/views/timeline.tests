@@ -1,6 +1,7 @@
 import test_tabs { BrowserTab, css, open_tab, role, wait }
 import ../testing/model { Model }
-import ../testing/windows { middle_of, open_window, point_in_window, scroll_to }
+import ../testing/steps { dot_of }
+import ../testing/windows { middle_of, open_window, point_in_window, scroll_to_timeline }
 
 with test_tabs
 
@@ -23,8 +24,6 @@ test "each scene's dot is at its day, as high as its clear share, and opens the 
   tab.type("Days after", "16")
   expect tab.is_visible("{label} (Too late)")
 }
-
-fn dot_of(name: Str) -> Text { css(".dot[aria-label^='{name},']") }
 
 fn expect_opened(tab: BrowserTab, name: Str, share: Str) {
   expect tab.has_text(css(".inspection"), "of your area is clear in {name},")
@@ -76,10 +75,6 @@ fn discs(tab: BrowserTab) -> List<Disc> {
       radius: if tab.count(css("{dot}.used")) == 1 { 9.5 } else { 6.0 },
     }
   })
-}
-
-fn scroll_to_timeline(tab: BrowserTab) {
-  scroll_to(tab, tab.bounding_box(css(".catalog")).y - tab.bounding_box(css("html")).y - 500.0)
 }
 
 const directions: List<(F64, F64)> = [(-1.0, 0.0), (1.0, 0.0), (0.0, -1.0), (0.0, 1.0)]
