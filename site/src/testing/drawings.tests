@@ -27,6 +27,8 @@ pub fn is_near(point: Point, x: Int, y: Int) -> Bool {
   (point.x - x).abs() <= 2 and (point.y - y).abs() <= 2
 }
 
+pub fn is_zoomed(tab: BrowserTab) -> Bool { not tab.is_disabled("Zoom out") }
+
 pub fn color_of(tab: BrowserTab, picture: Str, cell: Int) -> TestColor {
   canvas = css("canvas[aria-label='{picture}']")
   scale = tab.bounding_box(canvas).width / 120.0

@@ -7,6 +7,12 @@ pub fn headline(tab: BrowserTab) -> Text { tab.texts(css(".summary b, .summary s
 
 pub fn names_in_use(tab: BrowserTab) -> List<Text> { tab.texts(css(".in-use .scene-line b")) }
 
+// As in "300 60 30 tracing", for the sharpness, the days before and after, and the switch.
+pub fn filters_shown(tab: BrowserTab) -> Text {
+  limits = ["Sharpness", "Days before", "Days after"].map(label => tab.value(label)).join(" ")
+  if tab.is_checked("Tracing allowed") { "{limits} tracing" } else { limits }
+}
+
 // Each tip's words, followed by its gain.
 pub fn tips(tab: BrowserTab) -> List<Text> { tab.texts(css(".leftovers li > *")) }
 

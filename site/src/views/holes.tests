@@ -5,7 +5,7 @@ import ../rules/scene { Filters }
 import ../testing/comparisons { expect_coverage }
 import ../testing/drawings { cells_drawn }
 import ../testing/model { Model }
-import ../testing/readings { headline, ids_named, names_in_use, tips }
+import ../testing/readings { filters_shown, headline, ids_named, names_in_use, tips }
 
 with test_tabs
 
@@ -121,11 +121,6 @@ test "each tip says which filter it loosens and what that gains, and changes no 
     expect tab.is_checked("Tracing allowed") == looser.must_allow_tracing
     tab.click("Undo")
   }
-}
-
-fn filters_shown(tab: BrowserTab) -> Text {
-  limits = ["Sharpness", "Days before", "Days after"].map(label => tab.value(label)).join(" ")
-  if tab.is_checked("Tracing allowed") { "{limits} tracing" } else { limits }
 }
 
 test "with one day on each side, one tip loosens both limits, and is one step to undo" {

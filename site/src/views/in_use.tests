@@ -1,6 +1,8 @@
 import test_tabs { BrowserTab, css, open_tab }
 import time { Date }
 import ../link
+import ../mission { Mission }
+import ../rules/sketches { outline }
 import ../testing/comparisons { expect_in_use }
 import ../testing/model { Model }
 import ../testing/readings { headline, names_in_use, tips }
@@ -132,4 +134,24 @@ test "choices outlast the best pair taking over, and a side with no usable scene
   tab.type("Days after", "30")
   expect names_in_use(tab) == ["Plover 157", "Heron 176"]
   expect headline(tab) == "72%, 26.08 km² of 35.84 km²"
+}
+
+test "of two stand-ins that show as much and are as sharp, the one nearer the disaster is used" {
+  set_time_limit(2m)
+  corners = outline([(660, 290), (730, 290), (730, 360), (660, 360)])
+  tab = open_tab("/#{link.write(Mission { ..model.opening(), corners })}")
+  tab.type("Date of the disaster", "2026-11-08")
+  tab.click(css(".pairs li:nth-child(3) button"))
+  expect names_in_use(tab) == ["Heron 174", "Plover 193"]
+  tab.type("Days before", "30")
+  expect names_in_use(tab) == ["Plover 189", "Plover 193"]
+  expect headline(tab) == "100%, 1.96 km² of 1.96 km²"
+  for (name, timing, status) in [
+    ("Plover 189", "1 day before", "In use"),
+    ("Plover 185", "14 days before", "Usable"),
+  ] {
+    [row] =
+      tab.texts(css(".catalog tbody tr", showing: name)) else panic("{name} should have a row")
+    expect row.contains(" {timing} 3 m ") and row.ends_with(" 100% Open license {status}")
+  }
 }

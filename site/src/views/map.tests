@@ -1,7 +1,7 @@
 import test_tabs { BrowserTab, TestColor, css, open_tab, wait }
 import ../rules/grid
 import ../testing/comparisons { expect_coverage }
-import ../testing/drawings { cells_drawn, color_of, is_cloud }
+import ../testing/drawings { cells_drawn, color_of, is_cloud, is_zoomed }
 import ../testing/model { Model }
 import ../testing/steps { go_to }
 import ../world/geometry
@@ -196,4 +196,28 @@ test "on a phone, the smallest squares are only named once the map is zoomed" {
   expect not tab.is_visible(name) and tab.count(css(".squares rect")) == 45
   tab.click("Zoom in")
   expect tab.is_visible(name)
+}
+
+test "a new landscape starts the map afresh, but for “Show tasks”" {
+  set_time_limit(2m)
+  tab = open_tab("/")
+  tab.click("Show tasks")
+  tab.click("Mark holes")
+  tab.type("Before and after divider", "20")
+  tab.click("Zoom in")
+  expect is_zoomed(tab) and not tab.is_checked("Mark holes")
+  tab.click("New landscape")
+  expect tab.is_checked("Show tasks") and tab.is_checked("Mark holes")
+  expect tab.value("Before and after divider") == "58" and not is_zoomed(tab)
+}
+
+test "on an open task, the scale bar is 1 km, and half as wide as the square" {
+  set_time_limit(2m)
+  tab = open_tab("/")
+  tab.click("Show tasks")
+  tab.click("Open H3-1")
+  wait(1s)
+  square = tab.bounding_box(css(".squares rect[x='700'][y='200']"))
+  expect tab.texts(css(".scale-bar")) == ["1 km"]
+  expect tab.bounding_box(css(".scale-bar")).width.is_near(square.width / 2.0, 1.0)
 }

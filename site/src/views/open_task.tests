@@ -2,7 +2,7 @@ import test_tabs { BrowserTab, css, open_tab, wait }
 import ../link
 import ../mission { Mission }
 import ../rules/squares
-import ../testing/drawings { cells_drawn, color_of, is_cloud }
+import ../testing/drawings { cells_drawn, color_of, is_cloud, is_zoomed }
 import ../testing/model { Model }
 import ../testing/readings { headline, task_bar, task_totals }
 import ../testing/steps { go_to, open_task }
@@ -16,8 +16,6 @@ fn open_h4_2() -> BrowserTab {
   open_task(tab, "H4-2")
   tab
 }
-
-fn is_zoomed(tab: BrowserTab) -> Bool { not tab.is_disabled("Zoom out") }
 
 test "an open task is described and picked out, and Back leaves all as it was" {
   set_time_limit(2m)
