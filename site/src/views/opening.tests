@@ -1,6 +1,7 @@
 // What's in the window once a task or a scene has been opened.
-import test_tabs { BrowserTab, css, wait }
+import test_tabs { BrowserTab, css, open_blank_tab, wait }
 import ../link
+import ../testing/drawings { is_zoomed }
 import ../testing/model { Model }
 import ../testing/readings { task_bar }
 import ../testing/steps { turn_to_task }
@@ -62,6 +63,20 @@ test "opening a scene doesn't scroll a window that already shows the whole map" 
   tab.click("See why")
   wait(1s)
   expect tab.count(css(".inspection")) == 1 and tab.bounding_box(css("html")).y == 0.0
+}
+
+test "a page that's loaded from a task's link shows its heading, but a reload keeps its place" {
+  set_time_limit(2m)
+  tab = open_blank_tab()
+  tab.resize(844, 390)
+  tab.visit("/#{link.write(model.opening(), task: "H3-1")}")
+  wait(1s)
+  expect_in_window(tab, css(".task-bar"), 390)
+  expect is_zoomed(tab) and tab.bounding_box(css(".frame")).y + 100.0 <= 390.0
+  scroll_to(tab, 900.0)
+  tab.reload()
+  wait(1s)
+  expect task_bar(tab).starts_with("H3-1,") and tab.bounding_box(css("html")).y == -900.0
 }
 
 const divider = "Before and after divider"

@@ -192,6 +192,15 @@ test "an outline can be finished after a look at a scene" {
   expect tab.is_visible("Draw outline")
 }
 
+test "choosing a pair or a suggestion doesn't interrupt a drawing" {
+  set_time_limit(2m)
+  tab = open_tab("/")
+  tab.click("Draw outline")
+  click_map(tab, triangle)
+  tab.click(each("Add 2", css(".pairs li:nth-child(3) button")))
+  expect tab.is_visible("Stop drawing") and tab.count(css(".draft circle")) == 3
+}
+
 // These are read off the page, so a button that's added later is among them.
 fn enabled_buttons(tab: BrowserTab) -> List<Text> {
   labels = tab.screen().split('[').list()[1..].map(rest => Text(rest.cut(']').0))
