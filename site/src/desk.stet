@@ -1,4 +1,7 @@
 // The mission that's open, and what follows from it. Views change it by the functions here.
+//
+// Each of those makes one step to undo, unless its name ends in `_mid_gesture`. A drag, or the
+// typing of a date, makes many such changes, and `end_gesture` then makes them one step.
 import router
 import extra/undo { History }
 import ./entries { Entry }
@@ -95,33 +98,43 @@ pub fn task_named(name: Str) -> Task? { @tasks.first_where(it => it.name() == na
 pub fn cells_of(task: Task) -> List<Cell> { task.spots.map(spot => @region.cells[spot]) }
 
 // After any change, the open task's name could mean other ground.
-fn change_to(next: Mission) {
+fn change_mid_gesture(next: Mission) {
   if next != @current { close_task() }
   @current = next
+}
+
+fn change(next: Mission) {
+  change_mid_gesture(next)
+  end_gesture()
 }
 
 fn close_task() {
   if @subject is :task(_) { @subject = :comparison }
 }
 
-pub fn set_event(day: EventDate) { change_to(Mission { ..@current, event: day }) }
-
-pub fn set_filters(chosen: Filters) { change_to(Mission { ..@current, filters: chosen }) }
-
-pub fn set_square_size(size: SquareSize) {
-  change_to(Mission { ..@current, square_size: size })
-  settle()
+pub fn set_event_mid_gesture(day: EventDate) {
+  change_mid_gesture(Mission { ..@current, event: day })
 }
 
-pub fn set_villages_first(is_on: Bool) {
-  change_to(Mission { ..@current, villages_first: is_on })
-  settle()
+pub fn set_filters_mid_gesture(chosen: Filters) {
+  change_mid_gesture(Mission { ..@current, filters: chosen })
 }
+
+pub fn set_corners_mid_gesture(outline: [Point]) {
+  change_mid_gesture(Mission { ..@current, corners: outline })
+}
+
+pub fn set_filters(chosen: Filters) { change(Mission { ..@current, filters: chosen }) }
+
+pub fn set_corners(outline: [Point]) { change(Mission { ..@current, corners: outline }) }
+
+pub fn set_square_size(size: SquareSize) { change(Mission { ..@current, square_size: size }) }
+
+pub fn set_villages_first(is_on: Bool) { change(Mission { ..@current, villages_first: is_on }) }
 
 pub fn pick(ids: [Int]) {
-  change_to(Mission { ..@current, picks: ids })
+  change(Mission { ..@current, picks: ids })
   @subject = :comparison
-  settle()
 }
 
 // Adds to the scenes in use, or removes some.
@@ -138,19 +151,16 @@ pub fn show_task(name: Str) {
   @tasks_opened += 1
 }
 
-pub fn reshape(outline: [Point]) { change_to(Mission { ..@current, corners: outline }) }
-
 // Scenes that were picked for one area say nothing about another.
 pub fn start_area(outline: [Point]) {
-  reshape(outline)
+  set_corners_mid_gesture(outline)
   pick([])
 }
 
 pub fn open(opened: Mission) {
-  settle()
-  change_to(opened)
+  end_gesture()
+  change(opened)
   @subject = :comparison
-  settle()
 }
 
 // The date, the filters, the size of the squares and whether villages come first stay as they are.
@@ -165,23 +175,23 @@ pub fn move_to_new_landscape() {
   })
 }
 
-// Ends a gesture, all of whose changes become one step to undo.
-pub fn settle() {
+// All of the gesture's changes become one step to undo.
+pub fn end_gesture() {
   if @current == @settled { return }
   @history.record(@settled)
   @settled = @current
 }
 
-pub fn revert() { change_to(@settled) }
+pub fn cancel_gesture() { change_mid_gesture(@settled) }
 
 pub fn undo() {
-  settle()
+  end_gesture()
   @history.undo(edit @settled)
-  revert()
+  change(@settled)
 }
 
 pub fn redo() {
-  settle()
+  end_gesture()
   @history.redo(edit @settled)
-  revert()
+  change(@settled)
 }

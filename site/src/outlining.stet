@@ -55,14 +55,14 @@ pub fn replace_outline(corners: [Point]) {
 
 // Puts back a corner that's being dragged, and sets a drawing aside.
 pub fn interrupt() {
-  if @held is not none { desk.revert() }
+  if @held is not none { desk.cancel_gesture() }
   @held = none
   @is_drawing = false
 }
 
 pub fn grab(index: Int, pointer: Int) {
   if @held is not none { return }
-  desk.settle()
+  desk.end_gesture()
   @held = Grip { corner: index, pointer }
 }
 
@@ -70,20 +70,19 @@ pub fn grab(index: Int, pointer: Int) {
 pub fn split_edge(index: Int, pointer: Int) {
   if @held is not none { return }
   grab(index + 1, pointer)
-  insert_after(index)
+  desk.set_corners_mid_gesture(with_edge_split(index))
 }
 
 // The same for the keys, which have nothing to let go of.
 pub fn add_corner(index: Int) {
   if @held is not none { return }
-  insert_after(index)
-  desk.settle()
+  desk.set_corners(with_edge_split(index))
 }
 
-fn insert_after(index: Int) {
+fn with_edge_split(index: Int) -> List<Point> {
   var corners = copy desk.corners
   corners.insert(index + 1, middle_of_edge(corners, index))
-  desk.reshape(corners)
+  corners
 }
 
 pub fn middle_of_edge(corners: [Point], index: Int) -> Point {
@@ -93,25 +92,26 @@ pub fn middle_of_edge(corners: [Point], index: Int) -> Point {
 
 pub fn is_held_by(pointer: Int) -> Bool { @held?.pointer == pointer }
 
-pub fn drag_to(point: Point) { move_corner(@held?.corner else return, point) }
+pub fn drag_to(point: Point) {
+  desk.set_corners_mid_gesture(with_corner_at(@held?.corner else return, point))
+}
 
 pub fn release() {
   @held = none
-  desk.settle()
+  desk.end_gesture()
 }
 
 pub fn nudge(index: Int, cells_east: Int, cells_south: Int) {
   if @held is not none { return }
   corner = desk.corners[index]
   (x, y) = (corner.x + cells_east * grid.cell_size, corner.y + cells_south * grid.cell_size)
-  move_corner(index, grid.nearest_point(F64(x), F64(y)))
-  desk.settle()
+  desk.set_corners(with_corner_at(index, grid.nearest_point(F64(x), F64(y))))
 }
 
-fn move_corner(index: Int, point: Point) {
+fn with_corner_at(index: Int, point: Point) -> List<Point> {
   var corners = copy desk.corners
   corners[index] = point
-  desk.reshape(corners)
+  corners
 }
 
 pub fn remove_corner(index: Int) {
@@ -119,6 +119,5 @@ pub fn remove_corner(index: Int) {
   var corners = copy desk.corners
   if corners.size <= fewest_corners { return toasts.show("An outline needs three corners.") }
   _ = corners.remove(index)
-  desk.reshape(corners)
-  desk.settle()
+  desk.set_corners(corners)
 }

@@ -17,10 +17,7 @@ pub view Controls() {
       "Sharpness"
       <select
         value={@filters.max_pixel_cm}
-        on.change={
-          desk.set_filters(Filters { ..@filters, max_pixel_cm: value })
-          desk.settle()
-        }
+        on.change={desk.set_filters(Filters { ..@filters, max_pixel_cm: value })}
       >
         for satellite in Satellite.all {
           <option value="{satellite.pixel_cm}">
@@ -32,22 +29,19 @@ pub view Controls() {
     <AgeLimit
       side={:before}
       days={@filters.max_days_before}
-      on.pick={desk.set_filters(Filters { ..@filters, max_days_before: value })}
+      on.slide={desk.set_filters_mid_gesture(Filters { ..@filters, max_days_before: value })}
     />
     <AgeLimit
       side={:after}
       days={@filters.max_days_after}
-      on.pick={desk.set_filters(Filters { ..@filters, max_days_after: value })}
+      on.slide={desk.set_filters_mid_gesture(Filters { ..@filters, max_days_after: value })}
     />
     <label class="tracing">
       <input
         type="checkbox"
         role="switch"
         checked={@filters.must_allow_tracing}
-        on.change={
-          desk.set_filters(Filters { ..@filters, must_allow_tracing: checked })
-          desk.settle()
-        }
+        on.change={desk.set_filters(Filters { ..@filters, must_allow_tracing: checked })}
       />
       "Tracing allowed"
     </label>
@@ -76,7 +70,7 @@ view DateField() {
   fn apply() {
     earlier = @before_edit else desk.event
     @before_edit = earlier
-    desk.set_event(@accepted else earlier)
+    desk.set_event_mid_gesture(@accepted else earlier)
   }
 
   <label class="event-date">
@@ -89,7 +83,7 @@ view DateField() {
       on.input={apply()}
       on.blur={
         end_edit()
-        desk.settle()
+        desk.end_gesture()
       }
     />
     if @before_edit is not none and @accepted is none {
@@ -98,7 +92,7 @@ view DateField() {
   </label>
 }
 
-view AgeLimit(side: scene.Side, days: scene.Days, on.pick: scene.Days) {
+view AgeLimit(side: scene.Side, days: scene.Days, on.slide: scene.Days) {
   <label class="age {side.name}">
     <span>"Up to " <b>{days.with_noun("day", "days")}</b> " {side.name}"</span>
     <input
@@ -107,8 +101,8 @@ view AgeLimit(side: scene.Side, days: scene.Days, on.pick: scene.Days) {
       min="1"
       max={scene.max_days}
       value={days}
-      on.input={on.pick(value)}
-      on.change={desk.settle()}
+      on.input={on.slide(value)}
+      on.change={desk.end_gesture()}
     />
   </label>
 }

@@ -92,7 +92,6 @@ view Tip(tip: Advice) {
       class="link"
       on.click={
         desk.set_filters(tip.filters)
-        desk.settle()
         Window.focus("holes")
       }
     >

@@ -4,7 +4,9 @@ import ../mission { Mission }
 import ../rules/sketches { outline }
 import ../testing/comparisons { expect_pairs }
 import ../testing/model { Model }
-import ../testing/readings { downloaded_tasks, headline, ids_named, names_in_use, task_bar, task_totals }
+import ../testing/readings {
+  downloaded_tasks, headline, ids_named, names_in_use, task_bar, task_totals,
+}
 import ../testing/steps { go_to }
 import ../world/landscape
 
