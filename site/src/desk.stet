@@ -56,10 +56,10 @@ pub live villages_first = @current.villages_first
 live picks = @current.picks
 
 pub live valley = Landscape(@seed)
-pub live catalog = Archive(@valley)
-pub live scenes = @catalog.scenes_around(@event)
+pub live archive = Archive(@valley)
+pub live scenes = @archive.scenes_around(@event)
 pub live region = Area(@corners)
-pub live views = Survey(@scenes, @region, @event, @filters)
+pub live survey = Survey(@scenes, @region, @event, @filters)
 
 live footprints = @valley.villages.map(village => village.footprint())
 pub live village_spots = villages.spots_in(@region, @footprints)
@@ -69,19 +69,19 @@ pub live ranked_ids = singles.rank(@clear_cells)
 
 pub live listed = @scenes.map(it => {
   id = it.listing.id
-  Entry(it, @catalog.captures[id], @clear_cells[id], @event, @filters)
+  Entry(it, @archive.captures[id], @clear_cells[id], @event, @filters)
 })
 
-pub live pairs = ranking.best_first(@views, @village_spots, @villages_first)
+pub live pairs = ranking.best_first(@survey, @village_spots, @villages_first)
 
 // The ids of the scenes in use. On each side, the first is from the chosen pair, or stands in.
-pub live in_use = plan.resolve(@views, @picks, @pairs.first(), @event)
-pub live used_before = @in_use.filter(id => plan.lists(@views.before, id))
-pub live used_after = @in_use.filter(id => plan.lists(@views.after, id))
-pub live grounds = coverage.cover(@views, @in_use)
-pub live comparable = coverage.count_comparable(@views, @in_use)
-pub live steps = suggestions.suggest(@views, @in_use)
-pub live tasks = handout.hand_out(@views, @region, @in_use, @square_size)
+pub live in_use = plan.resolve(@survey, @picks, @pairs.first(), @event)
+pub live used_before = @in_use.filter(id => plan.lists(@survey.before, id))
+pub live used_after = @in_use.filter(id => plan.lists(@survey.after, id))
+pub live grounds = coverage.cover(@survey, @in_use)
+pub live comparable = coverage.count_comparable(@survey, @in_use)
+pub live steps = suggestions.suggest(@survey, @in_use)
+pub live tasks = handout.hand_out(@survey, @region, @in_use, @square_size)
 pub live task_squares = @tasks.filter(it => it.number == 1).map(it => it.square)
 
 // The rules' proofs stop where their answers are put together here, so each page test checks that.
@@ -138,7 +138,7 @@ pub fn pick(ids: [Int]) {
 }
 
 // Adds to the scenes in use, or removes some.
-pub fn revise(wanted: [Int]) { pick(plan.revise(@views, @picks, wanted)) }
+pub fn revise(wanted: [Int]) { pick(plan.revise(@survey, @picks, wanted)) }
 
 pub fn inspect(id: Int?) {
   @subject = if id is some(it) { :scene(it) } else { :comparison }

@@ -91,8 +91,8 @@ view Cell(row: Row, field: Str) {
     "pixel_cm" => "{words.pixel(row.pixel_cm)}"
     "listed_percent" => "{row.listed_percent}%"
     "cells" => <span class="share {words.tone(entry)}">
-      <i><i style.width="{row.cells * 100 / max(desk.views.spots, 1)}%"></i></i>
-      <b>{words.percent(row.cells, desk.views.spots)}</b>
+      <i><i style.width="{row.cells * 100 / max(desk.survey.spots, 1)}%"></i></i>
+      <b>{words.percent(row.cells, desk.survey.spots)}</b>
     </span>
     "permission" => "{row.permission}"
     else => <span

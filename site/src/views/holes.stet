@@ -49,7 +49,7 @@ view StepRow(index: Int, step: Step) {
     </span>
     <span class="gain">
       <b>"+{words.square_km(step.gain)}"</b>
-      <small>" to {words.percent(@reached, desk.views.spots)}"</small>
+      <small>" to {words.percent(@reached, desk.survey.spots)}"</small>
     </span>
     <button
       class="small"
@@ -63,14 +63,14 @@ view StepRow(index: Int, step: Step) {
 }
 
 view Leftovers() {
-  live hidden = desk.views.spots - advice.most_comparable(desk.views)
+  live hidden = desk.survey.spots - advice.most_comparable(desk.survey)
 
-  if desk.views.spots == 0 {
+  if desk.survey.spots == 0 {
     <p class="nothing">"There's no ground to fill."</p>
   } else if @hidden > 0 {
     <div class="leftovers">
       <p>
-        "No usable scenes can fill {if @hidden == desk.views.spots { "the" } else { "the last" }} {words.square_km(@hidden)}."
+        "No usable scenes can fill {if @hidden == desk.survey.spots { "the" } else { "the last" }} {words.square_km(@hidden)}."
       </p>
       <ul>
         for tip in advice.advise(desk.scenes, desk.region, desk.event, desk.filters)

@@ -16,7 +16,7 @@ fn with_studio(paint: fn(Studio) -> Sheet) -> Sheet {
 
 fn layer(id: Int) -> Layer {
   scene = desk.scenes[id]
-  Layer { scene, capture: desk.catalog.captures[id], days: scene.listing.days_from(desk.event) }
+  Layer { scene, capture: desk.archive.captures[id], days: scene.listing.days_from(desk.event) }
 }
 
 pub view Imagery(ids: [Int], label: Str, ...canvas) {

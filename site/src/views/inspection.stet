@@ -16,7 +16,7 @@ pub fn inspect(id: Int) {
 
 pub view InspectionBar(entry: Entry) {
   <div class="inspection {words.tone(entry)}">
-    <b>{words.percent(entry.cells, desk.views.spots)}</b>
+    <b>{words.percent(entry.cells, desk.survey.spots)}</b>
     <p role="status">
       <span>
         "of your area is clear in {entry.listing.name}, listed as {entry.listed_percent}% clear"
@@ -51,13 +51,13 @@ pub view InspectionBar(entry: Entry) {
 }
 
 pub view MisleadingListing() {
-  if entries.most_misleading(desk.listed, desk.catalog.captures, desk.corners, desk.views.spots)
+  if entries.most_misleading(desk.listed, desk.archive.captures, desk.corners, desk.survey.spots)
       is some(entry) {
     <aside class="panel misleading">
       <Icon name={icons.cloud_alert}/>
       <p>
         <b>{entry.listing.name}</b>
-        " is listed as {entry.listed_percent}% clear, but shows only {words.percent(entry.cells, desk.views.spots)} of your area. "
+        " is listed as {entry.listed_percent}% clear, but shows only {words.percent(entry.cells, desk.survey.spots)} of your area. "
         <button class="link" on.click={inspect(entry.listing.id)}>"See why"</button>
       </p>
     </aside>

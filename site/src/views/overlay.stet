@@ -50,7 +50,7 @@ fn hidden_in(id: Int) -> Text {
 }
 
 fn gains_of(plan: [Int]) -> Text {
-  then = coverage.cover(desk.views, plan)
+  then = coverage.cover(desk.survey, plan)
   shapes.spots_where(
     desk.region,
     spot => then[spot] == :comparable and desk.grounds[spot] != :comparable,

@@ -24,7 +24,7 @@ pub view Pairs() {
         />
         "Villages first"
       </label>
-      <small>"{desk.views.before.size} before × {desk.views.after.size} after"</small>
+      <small>"{desk.survey.before.size} before × {desk.survey.after.size} after"</small>
     </header>
     if desk.pairs.is_empty() {
       <p class="nothing">{why_no_pairs()}</p>
@@ -49,7 +49,7 @@ pub view Pairs() {
 }
 
 fn why_no_pairs() -> Str {
-  match (desk.views.spots, desk.views.before.size, desk.views.after.size) {
+  match (desk.survey.spots, desk.survey.before.size, desk.survey.after.size) {
     (0, _, _) => "The outline holds no ground. Draw a larger one."
     (_, 0, 0) => "No scene passes the filters."
     (_, 0, _) => "No scene from before the disaster passes the filters."
@@ -66,7 +66,7 @@ view PairRow(place: Int, pair: Pair) {
   <li>
     <button class="plain pair" aria-pressed={@is_chosen} on.click={desk.pick(@ids)}>
       <span class="place">"{place}"</span>
-      <Thumbnail grounds={coverage.cover(desk.views, @ids)}/>
+      <Thumbnail grounds={coverage.cover(desk.survey, @ids)}/>
       <span class="scenes">
         <SceneLine listing={pair.before}/>
         <SceneLine listing={pair.after}/>
@@ -77,7 +77,7 @@ view PairRow(place: Int, pair: Pair) {
         }
       </span>
       <span class="score">
-        <b>{words.percent(pair.cells, desk.views.spots)}</b>
+        <b>{words.percent(pair.cells, desk.survey.spots)}</b>
         <small>{words.square_km(pair.cells)}</small>
       </span>
     </button>

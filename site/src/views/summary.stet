@@ -13,7 +13,7 @@ pub table label(ground: Ground) -> Str {
 fn cells_that_are(ground: Ground) -> Int { desk.grounds.count(it => it == ground) }
 
 pub view Summary() {
-  live spots = desk.views.spots
+  live spots = desk.survey.spots
 
   <div class="summary" role="status">
     <b>{words.percent(desk.comparable, @spots)}</b>

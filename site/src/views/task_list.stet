@@ -55,7 +55,7 @@ fn download() {
 view Totals() {
   live held = desk.tasks.sum(it => it.spots.size)
   live look_only = desk.tasks.sum(it => if it.can_trace() { 0 } else { it.spots.size })
-  live left_out = desk.views.spots - @held
+  live left_out = desk.survey.spots - @held
 
   <p class="totals">
     <span>

@@ -53,12 +53,12 @@ view Period(from: Int, to: Int, ...div) {
 
 view Dot(entry: Entry) {
   live note = if entry.verdict is :excluded(reason) { " ({reason.label})" } else { "" }
-  live description = "{entry.listing.name}, {words.timing(entry.days)}: {words.percent(entry.cells, desk.views.spots)} clear{@note}"
+  live description = "{entry.listing.name}, {words.timing(entry.days)}: {words.percent(entry.cells, desk.survey.spots)} clear{@note}"
 
   <div
     class="stem {words.tone(entry)}"
     style.left="{place_of(entry.days)}%"
-    style.height="{entry.cells * 100 / max(desk.views.spots, 1)}%"
+    style.height="{entry.cells * 100 / max(desk.survey.spots, 1)}%"
   >
     <button
       class="plain dot"
