@@ -1,13 +1,14 @@
 // Sets what the catalog says of each scene beside what it shows of the area.
 import time { Date }
 import ./rules/grid { Point }
-import ./rules/scene { Filters, Listing, Scene, Verdict }
+import ./rules/scene { Filters, Listing, Scene, Side, Verdict }
 import ./world/archive { Capture }
 import ./world/geometry
 
 pub data Entry {
   listing: Listing,
   days: Int,
+  side: Side,
   verdict: Verdict,
   // The percentage of the whole scene that's clear, which is all that most catalogs give.
   listed_percent: Int,
@@ -25,6 +26,7 @@ pub fn Entry.new(
   Entry {
     listing: scene.listing,
     days: scene.listing.days_from(event),
+    side: scene.listing.side(event),
     verdict: scene.listing.judge(event, filters),
     listed_percent: scene.clear.count() * 100 / capture.covered,
     cells,

@@ -4,7 +4,7 @@ import ./world/raster
 
 // An entry for an area of 100 cells, so that its count is also its percentage.
 fn entry(id: Int, listed_percent: Int, cells: Int, verdict: Verdict = :usable(:after)) -> Entry {
-  Entry { listing: sketches.listing(id, 5), days: 5, verdict, listed_percent, cells }
+  Entry { listing: sketches.listing(id, 5), days: 5, side: :after, verdict, listed_percent, cells }
 }
 
 // Scenes 0 and 1 take in the whole outline, and scene 2 misses a corner.

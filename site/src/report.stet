@@ -12,7 +12,7 @@ pub fn as_csv(used: [Entry]) -> Text {
   for entry in used {
     sheet.write_row([
       entry.listing.name,
-      if entry.days < 0 { "before" } else { "after" },
+      entry.side.name,
       "{entry.listing.taken}",
       "{entry.listing.pixel_cm}",
       entry.listing.permission.label,

@@ -57,7 +57,16 @@ pub fn Listing.days_from(self, event: Date) -> Int {
   Int(@taken.day_number()) - Int(event.day_number())
 }
 
-// A scene from the day of the event could show the ground in either state, so it's on neither side.
+// A scene's side, whether or not it's usable. One from the day of the event has the flood in its
+// picture, so it's drawn as one from after, though `judge` never lets it count.
+pub fn Listing.side(self, event: Date) -> Side {
+  claim (result == :before) == (@taken < event)
+
+  if @days_from(event) < 0 { :before } else { :after }
+}
+
+// A scene from the day of the event could show the ground in either state, so it counts on neither
+// side.
 pub fn Listing.judge(self, event: Date, filters: Filters) -> Verdict {
   spec is_fit = @pixel_cm <= filters.max_pixel_cm
     and (@permission != :view_only or not filters.must_allow_tracing)
@@ -82,7 +91,7 @@ pub fn Listing.judge(self, event: Date, filters: Filters) -> Verdict {
   if days > filters.max_days_after { return :excluded(:too_late) }
   if @pixel_cm > filters.max_pixel_cm { return :excluded(:too_coarse) }
   if filters.must_allow_tracing and not @permission.allows_tracing { return :excluded(:no_tracing) }
-  :usable(if days < 0 { :before } else { :after })
+  :usable(@side(event))
 }
 
 // Nobody is ever shown the flood as the ground that it covered, or the other way round.

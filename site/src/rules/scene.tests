@@ -6,6 +6,11 @@ test "a scene from the day of the event is on neither side" {
   expect listing(1, 1).judge(event, filters) == :usable(:after)
 }
 
+test "a scene's side follows its date, however far off, and the day itself goes with after" {
+  expect [-400, -1, 0, 1, 400].map(days => listing(1, days).side(event))
+    == [:before, :before, :after, :after, :after]
+}
+
 test "each limit lets in a scene that just meets it" {
   expect listing(1, -90).judge(event, filters) == :usable(:before)
   expect listing(1, -91).judge(event, filters) == :excluded(:too_old)

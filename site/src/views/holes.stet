@@ -4,7 +4,7 @@ import ../desk
 import ../rules/advice { Advice, Loosening }
 import ../rules/scene
 import ../rules/suggestions { Step }
-import ./pairs { SceneLine }
+import ./scene_line { SceneLine }
 import ./words
 
 // The position of the step that's being pointed at, whose gains the map lights up.

@@ -4,7 +4,7 @@ import icons { Icon }
 import ../desk
 import ../report
 import ../rules/scene { Listing }
-import ./pairs { SceneLine }
+import ./scene_line { SceneLine }
 
 pub view InUse() {
   <section id="in-use" class="panel" aria-labelledby="in-use-title" tabindex="-1">

@@ -1,10 +1,9 @@
 // Looking at one task, in place of the whole comparison.
 import icons { Icon }
-import locale
 import ../desk
 import ../outlining
 import ../rules/handout { Task }
-import ../rules/scene { Listing, Side }
+import ./scene_line { SceneLine }
 import ./words
 
 pub fn open(name: Str) {
@@ -22,8 +21,8 @@ pub view TaskBar(task: Task) {
         if not task.can_trace() { <span class="badge warning">"Look only"</span> }
       </span>
       <span>
-        <DatedScene side={:before} listing={task.before}/>
-        <DatedScene side={:after} listing={task.after}/>
+        <SceneLine listing={task.before} with_year={true}/>
+        <SceneLine listing={task.after} with_year={true}/>
       </span>
     </p>
     <button
@@ -37,13 +36,4 @@ pub view TaskBar(task: Task) {
       <Icon name={icons.arrow_left}/>"Back"
     </button>
   </div>
-}
-
-view DatedScene(side: Side, listing: Listing) {
-  <span class="scene-line {side.name}">
-    <span class="sr-only">"{side.name}: "</span>
-    <b>{listing.name}</b>
-    " "
-    <small>{locale.date(listing.taken)}</small>
-  </span>
 }

@@ -42,7 +42,7 @@ pub view Overlay(scale: F64, marks_holes: Bool, shows_tasks: Bool) {
 }
 
 fn lack_in(id: Int) -> Ground {
-  if desk.listed[id].days < 0 { :lacks_before } else { :lacks_after }
+  if desk.listed[id].side == :before { :lacks_before } else { :lacks_after }
 }
 
 fn hidden_in(id: Int) -> Text {

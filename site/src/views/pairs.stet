@@ -1,10 +1,9 @@
 // The ranked pairs.
-import locale
 import ../desk
 import ../rules/coverage { Ground }
 import ../rules/ranking { Pair }
-import ../rules/scene { Listing, Side }
 import ../shapes
+import ./scene_line { SceneLine }
 import ./words
 
 const page_size = 4
@@ -82,17 +81,6 @@ view PairRow(place: Int, pair: Pair) {
       </span>
     </button>
   </li>
-}
-
-pub view SceneLine(listing: Listing) {
-  live side: Side = if listing.taken < desk.event { :before } else { :after }
-
-  <span class="scene-line {@side.name}">
-    <span class="sr-only">"{@side.name}: "</span>
-    <b>{listing.name}</b>
-    " "
-    <small>"{locale.date(listing.taken, :month_and_day)} · {words.pixel(listing.pixel_cm)}"</small>
-  </span>
 }
 
 view Thumbnail(grounds: [Ground]) {

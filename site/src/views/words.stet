@@ -37,9 +37,5 @@ expect [timing(-1), timing(0), timing(12)] == ["1 day before", "on the day", "12
 
 // The class that gives a scene its color.
 pub fn tone(entry: Entry) -> Literal {
-  match entry.verdict {
-    :usable(:before) => "before"
-    :usable(:after) => "after"
-    :excluded(_) => "excluded"
-  }
+  if entry.is_usable() { entry.side.name } else { "excluded" }
 }
