@@ -2,7 +2,7 @@
 import time
 import ./area { Area }
 import ./coverage { comparable_cells, cover, is_comparable, is_shown, shows }
-import ./ranking { Pair }
+import ./ranking { coarser_cm, days_apart }
 import ./scene { Listing }
 import ./squares { Square, SquareSize, square_of }
 import ./survey { Survey, View }
@@ -308,16 +308,13 @@ fn best_pair(left: [Size], befores: [View], afters: [View]) -> (Size, Size)? {
 
       cells = left.count(spot => both_show(before, after, spot))
       if cells == 0 { continue }
-
-      // Villages have no say in which pair takes a task.
-      pair = Pair { before: before.listing, after: after.listing, cells, village_cells: 0 }
       turn = (
-        not allow_tracing(pair.before, pair.after),
+        not allow_tracing(before.listing, after.listing),
         -cells,
-        pair.pixel_cm(),
-        pair.days_apart(),
-        pair.before.id,
-        pair.after.id,
+        coarser_cm(before.listing, after.listing),
+        days_apart(before.listing, after.listing),
+        before.listing.id,
+        after.listing.id,
       )
 
       if best is none or turn < to_beat { (best, to_beat) = (some((b, a)), turn) }

@@ -14,9 +14,9 @@ pub data Pair {
 }
 
 // A pair is only as sharp as its coarser scene.
-pub fn Pair.pixel_cm(self) -> Int { max(@before.pixel_cm, @after.pixel_cm) }
+pub fn coarser_cm(before: Listing, after: Listing) -> Int { max(before.pixel_cm, after.pixel_cm) }
 
-pub fn Pair.days_apart(self) -> Int { @after.days_from(@before.taken) }
+pub fn days_apart(before: Listing, after: Listing) -> Int { after.days_from(before.taken) }
 
 fn pair_of(before: View, after: View, village_spots: [Size]) -> Pair {
   require before.is_clear_at.size == after.is_clear_at.size
@@ -54,10 +54,6 @@ pub fn rank(survey: Survey, village_spots: [Size]) -> List<Pair> {
   }
 
   claim every later in 0..result.size {
-    every earlier in 0..later { result[earlier].cells >= result[later].cells }
-  }
-
-  claim every later in 0..result.size {
     every earlier in 0..later { standing(result[earlier]) <= standing(result[later]) }
   }
 
@@ -69,7 +65,9 @@ pub fn rank(survey: Survey, village_spots: [Size]) -> List<Pair> {
     }
   }
 
-  pairs.sort_by(pair => (-pair.cells, pair.pixel_cm(), pair.days_apart()))
+  pairs.sort_by(
+    pair => (-pair.cells, coarser_cm(pair.before, pair.after), days_apart(pair.before, pair.after))
+  )
   pairs
 }
 
