@@ -36,12 +36,10 @@ var history = History<Mission>.new()
 pub live can_undo = @history.can_undo() or @current != @settled
 pub live can_redo = @history.can_redo() and @current == @settled
 
-// What the map shows: all the scenes in use, one scene by itself, or one task.
-type Subject = comparison | scene(id: Int) | task(name: Text)
-var subject = Subject.comparison
-
-pub live inspected: Int? = if @subject is :scene(id) { id } else { none }
-pub live open_task = if @subject is :task(name) { task_named(name) } else { none }
+// What the map shows: all the scenes in use, the bare ground to draw an outline on, one scene by
+// itself, or one task.
+pub type Subject = comparison | drawing | scene(id: Int) | task(Task)
+pub var subject = Subject.comparison
 
 // This lets the map go back to a task that's opened again after it was panned out of sight.
 pub var tasks_opened = 0
@@ -93,23 +91,27 @@ tested claim @in_use.is_empty() or every id, entry in @listed {
 
 tested claim @tasks.sum(it => it.spots.size) == @comparable
 
+tested claim if @subject is :task(open) { @tasks.has(open) }
+
 pub fn task_named(name: Str) -> Task? { @tasks.first_where(it => it.name() == name) }
 
 pub fn cells_of(task: Task) -> List<Cell> { task.spots.map(spot => @region.cells[spot]) }
 
-// After any change, the open task's name could mean other ground.
+// This changes no choice, and is no step to undo.
+pub fn show(next: Subject) {
+  @subject = next
+  if next is :task(_) { @tasks_opened += 1 }
+}
+
+// A change closes the open task, which may no longer be one of the tasks.
 fn change_mid_gesture(next: Mission) {
-  if next != @current { close_task() }
+  if next != @current and @subject is :task(_) { show(:comparison) }
   @current = next
 }
 
 fn change(next: Mission) {
   change_mid_gesture(next)
   end_gesture()
-}
-
-fn close_task() {
-  if @subject is :task(_) { @subject = :comparison }
 }
 
 pub fn set_event_mid_gesture(day: EventDate) {
@@ -132,24 +134,14 @@ pub fn set_square_size(size: SquareSize) { change(Mission { ..@current, square_s
 
 pub fn set_villages_first(is_on: Bool) { change(Mission { ..@current, villages_first: is_on }) }
 
+// The map goes back to the comparison to show what's been picked, unless that would stop a drawing.
 pub fn pick(ids: [Int]) {
   change(Mission { ..@current, picks: ids })
-  @subject = :comparison
+  if @subject != :drawing { show(:comparison) }
 }
 
 // Adds to the scenes in use, or removes some.
 pub fn revise(wanted: [Int]) { pick(plan.revise(@survey, @picks, wanted)) }
-
-pub fn inspect(id: Int?) {
-  @subject = if id is some(it) { :scene(it) } else { :comparison }
-}
-
-// Does nothing if there's no such task.
-pub fn show_task(name: Str) {
-  if task_named(name) is none { return }
-  @subject = :task(name)
-  @tasks_opened += 1
-}
 
 // Scenes that were picked for one area say nothing about another.
 pub fn start_area(outline: [Point]) {
@@ -160,7 +152,7 @@ pub fn start_area(outline: [Point]) {
 pub fn open(opened: Mission) {
   end_gesture()
   change(opened)
-  @subject = :comparison
+  show(:comparison)
 }
 
 // The date, the filters, the size of the squares and whether villages come first stay as they are.

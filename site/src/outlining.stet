@@ -8,18 +8,16 @@ import ./rules/grid { Point }
 // The corners placed so far. They're in no step that can be undone, so they're kept through an
 // interruption, until the outline is finished or given up.
 pub var draft: List<Point> = []
-pub var is_drawing = false
 
 // A drag: the corner's position in the outline, and the id of the mouse or finger that has it.
 pub data Grip { corner: Int, pointer: Int }
 pub var held: Grip? = none
 
-pub live can_finish = @is_drawing and @draft.size >= fewest_corners
+pub live can_finish = desk.subject == :drawing and @draft.size >= fewest_corners
 
 pub fn begin() {
   interrupt()
-  desk.inspect(none)
-  @is_drawing = true
+  desk.show(:drawing)
 }
 
 // A click within `reach` of either end closes the outline, so a double click does too.
@@ -44,7 +42,7 @@ pub fn finish() {
 }
 
 pub fn give_up() {
-  @is_drawing = false
+  interrupt()
   @draft = []
 }
 
@@ -57,7 +55,7 @@ pub fn replace_outline(corners: [Point]) {
 pub fn interrupt() {
   if @held is not none { desk.cancel_gesture() }
   @held = none
-  @is_drawing = false
+  if desk.subject == :drawing { desk.show(:comparison) }
 }
 
 pub fn grab(index: Int, pointer: Int) {

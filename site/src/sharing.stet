@@ -9,7 +9,7 @@ import ./outlining
 // The fragment that the page last wrote or opened, so that it isn't taken for a new link.
 var known_fragment = ""
 
-live task_name = desk.open_task?.name()
+live task_name: Text? = if desk.subject is :task(open) { open.name() } else { none }
 
 task open_links {
   restart on router.fragment()
@@ -22,7 +22,8 @@ task open_links {
 
   outlining.interrupt()
   desk.open(desk.opened_by(@known_fragment))
-  if link.task_in(@known_fragment) is some(name) { desk.show_task(name) }
+  name = link.task_in(@known_fragment) else return
+  if desk.task_named(name) is some(task) { desk.show(:task(task)) }
 }
 
 task keep_address {

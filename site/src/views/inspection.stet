@@ -9,7 +9,7 @@ import ./words
 
 pub fn inspect(id: Int) {
   outlining.interrupt()
-  desk.inspect(id)
+  desk.show(:scene(id))
   Window.focus("map")
   map.show_heading()
 }
@@ -41,7 +41,7 @@ pub view InspectionBar(entry: Entry) {
     }
     <button
       on.click={
-        desk.inspect(none)
+        desk.show(:comparison)
         Window.focus("map")
       }
     >

@@ -26,19 +26,19 @@ pub fn show_heading() {
 pub view MapPanel() {
   var zoom = Zoom.new()
   var marks_holes = true
-  live is_comparing = not outlining.is_drawing and desk.inspected is none
+  live has_task = desk.subject is :task(_)
 
   // The divider's place is a percentage of the frame, so it stays in sight when the map is zoomed.
   // An open task has a place of its own, which starts in the middle of its square.
   var divider = 58
   var task_divider = 50
-  live place = if desk.open_task is none { @divider } else { @task_divider }
+  live place = if @has_task { @task_divider } else { @divider }
   live divider_on_map = (@zoom.x - 0.5 / @zoom.scale) * 100.0 + F64(@place) / @zoom.scale
 
   task follow_the_open_task {
-    restart on desk.open_task, desk.tasks_opened
+    restart on @has_task, desk.tasks_opened
 
-    if desk.open_task is some(open) {
+    if desk.subject is :task(open) {
       (@zoom, @task_divider) = framing(open.square)
       show_heading()
     } else if outlining.held is none {
@@ -49,7 +49,7 @@ pub view MapPanel() {
   task find_a_distant_outline {
     restart on desk.corners
 
-    if desk.open_task is not none { return }
+    if @has_task { return }
     if outlining.held is none and not desk.corners.any(corner => is_in_frame(corner, @zoom)) {
       @zoom = Zoom.new()
     }
@@ -67,20 +67,17 @@ pub view MapPanel() {
   <section
     id="map"
     class="panel map-panel"
-    class.with-task={desk.open_task is not none}
+    class.with-task={@has_task}
     aria-label="Map"
     tabindex="-1"
     on.keydown.enter={if event.target_is_self and outlining.can_finish { outlining.finish() }}
   >
     <Steady id="map-heading" class="heading">
-      if outlining.is_drawing {
-        <DraftBar/>
-      } else if desk.inspected is some(id) {
-        <InspectionBar entry={desk.listed[id]}/>
-      } else if desk.open_task is some(open) {
-        <TaskBar task={open}/>
-      } else {
-        <Summary/>
+      match desk.subject {
+        :comparison => <Summary/>
+        :drawing => <DraftBar/>
+        :scene(id) => <InspectionBar entry={desk.listed[id]}/>
+        :task(open) => <TaskBar task={open}/>
       }
     </Steady>
     <div class="frame">
@@ -92,36 +89,40 @@ pub view MapPanel() {
           on.steer={bring_into_sight(value)}
         />
       </Zoomable>
-      if desk.open_task is not none {
-        <Divider place={edit @task_divider}/>
-      } else if @is_comparing {
-        <Divider place={edit @divider}/>
+      match desk.subject {
+        :comparison => <Divider place={edit @divider}/>
+        :task(_) => <Divider place={edit @task_divider}/>
+        :drawing | :scene(_) => {}
       }
       <ScaleBar scale={@zoom.scale}/>
     </div>
-    <footer>
-      if outlining.is_drawing {
-        <small>"Enter finishes, Backspace takes back a corner, and Escape gives up."</small>
-      } else {
-        is_blank = @is_comparing and desk.in_use.is_empty()
-        if is_blank {
-          <small>"There's no pair to compare, so the map shows no imagery."</small>
-        } else if @is_comparing {
-          <Legend/>
-        } else {
-          <small>"Hatched ground is under cloud, or beyond the edge of this scene."</small>
-        }
-        <div class="switches">
-          if not is_blank {
-            <label><input type="checkbox" checked={edit @marks_holes}/>"Mark holes"</label>
-          }
-          <label>
-            <input type="checkbox" role="switch" checked={edit @shows_tasks}/>"Show tasks"
-          </label>
-        </div>
-      }
-    </footer>
+    <Footer marks_holes={edit @marks_holes}/>
   </section>
+}
+
+view Footer(edit marks_holes: Bool) {
+  live is_blank = desk.subject is not :scene(_) and desk.in_use.is_empty()
+
+  <footer>
+    match desk.subject {
+      :drawing => <small>
+        "Enter finishes, Backspace takes back a corner, and Escape gives up."
+      </small>
+      :scene(_) => <small>"Hatched ground is under cloud, or beyond the edge of this scene."</small>
+      _ if @is_blank => <small>"There's no pair to compare, so the map shows no imagery."</small>
+      :comparison | :task(_) => <Legend/>
+    }
+    if desk.subject != :drawing {
+      <div class="switches">
+        if not @is_blank {
+          <label><input type="checkbox" checked={edit @marks_holes}/>"Mark holes"</label>
+        }
+        <label>
+          <input type="checkbox" role="switch" checked={edit @shows_tasks}/>"Show tasks"
+        </label>
+      </div>
+    }
+  </footer>
 }
 
 // The zoom that shows the square with a margin, and the divider's place that then halves it.
@@ -145,13 +146,13 @@ fn is_in_frame(point: Point, zoom: Zoom) -> Bool {
 
 // The comparison stays painted under a drawing or a single scene, so that it comes back at once.
 view Layers(scale: F64, divider: F64, marks_holes: Bool, on.steer: Point) {
-  live before: List<Int> = if desk.open_task is some(open) {
+  live before: List<Int> = if desk.subject is :task(open) {
     [open.before.id]
   } else {
     desk.used_before
   }
 
-  live after: List<Int> = if desk.open_task is some(open) {
+  live after: List<Int> = if desk.subject is :task(open) {
     [open.after.id]
   } else {
     desk.used_after
@@ -162,12 +163,12 @@ view Layers(scale: F64, divider: F64, marks_holes: Bool, on.steer: Point) {
     <div class="picture" style.clip-path="inset(0 0 0 {divider}%)">
       <Imagery class="picture" ids={@after} label="After the disaster"/>
     </div>
-    if outlining.is_drawing {
+    if desk.subject == :drawing {
       <BareGround class="picture"/>
       <VillageNames/>
       <Draft corners={outlining.draft}/>
     } else {
-      if desk.inspected is some(id) {
+      if desk.subject is :scene(id) {
         <Imagery class="picture" ids={[id]} label={desk.scenes[id].listing.name}/>
       }
       <Overlay scale={scale} marks_holes={marks_holes} shows_tasks={@shows_tasks}/>

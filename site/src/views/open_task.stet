@@ -8,7 +8,7 @@ import ./words
 
 pub fn open(name: Str) {
   outlining.interrupt()
-  desk.show_task(name)
+  if desk.task_named(name) is some(task) { desk.show(:task(task)) }
   Window.focus("map")
 }
 
@@ -27,7 +27,7 @@ pub view TaskBar(task: Task) {
     </p>
     <button
       on.click={
-        desk.inspect(none)
+        desk.show(:comparison)
 
         // By the keys, the list is a long way from the map.
         Window.focus(if event.click_count == 0 { "tasks" } else { "map" })

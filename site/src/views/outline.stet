@@ -78,7 +78,7 @@ view Corner(index: Int, corner: Point, on.steer: Point) {
     id="corner-{index}"
     class="corner"
     role="button"
-    tabindex={if desk.open_task is none { 0 } else { -1 }}
+    tabindex={if desk.subject is :task(_) { -1 } else { 0 }}
     aria-label="Corner {index + 1}"
     cx={corner.x}
     cy={corner.y}
@@ -155,6 +155,7 @@ data Press { time: F64, began_drawing: Bool }
 pub view AreaButtons() {
   // The last press of the drawing's button, unless the mouse has been elsewhere since.
   var last_press: Press? = none
+  live is_drawing = desk.subject == :drawing
 
   // A double click's first half changes what the button does. So its second mustn't press it, or
   // take the focus from the map, where Enter finishes the outline. The browser counts each half as
@@ -162,13 +163,13 @@ pub view AreaButtons() {
   fn is_second_half(event: PointerEvent) -> Bool {
     if event.click_count != 1 { return event.click_count > 1 }
     last = @last_press else return false
-    last.began_drawing == outlining.is_drawing and event.time_stamp - last.time < double_click_ms
+    last.began_drawing == @is_drawing and event.time_stamp - last.time < double_click_ms
   }
 
   fn toggle_drawing(event: PointerEvent) {
     if is_second_half(event) { return }
-    @last_press = Press { time: event.time_stamp, began_drawing: not outlining.is_drawing }
-    if outlining.is_drawing { return outlining.give_up() }
+    @last_press = Press { time: event.time_stamp, began_drawing: not @is_drawing }
+    if @is_drawing { return outlining.give_up() }
     outlining.begin()
     Window.focus("map")
   }
@@ -176,12 +177,12 @@ pub view AreaButtons() {
   <div class="area-buttons" role="group" aria-labelledby="area-label">
     <span id="area-label">"Area that matters"</span>
     <button
-      class.primary={not outlining.is_drawing}
+      class.primary={not @is_drawing}
       on.pointerenter={if not event.touch { @last_press = none }}
       on.mousedown={if is_second_half(event) { event.prevent_default() }}
       on.click={toggle_drawing(event)}
     >
-      if outlining.is_drawing {
+      if @is_drawing {
         <Icon name={icons.x}/>"Stop drawing"
       } else if outlining.draft.is_empty() {
         <Icon name={icons.pen_tool}/>"Draw outline"

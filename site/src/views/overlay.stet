@@ -11,12 +11,12 @@ const kinds_of_hole: List<Ground> = [:lacks_before, :lacks_after, :lacks_both]
 pub view Overlay(scale: F64, marks_holes: Bool, shows_tasks: Bool) {
   <svg class="overlay" viewBox="0 0 {grid.width} {grid.height}">
     <path class="outside" d={shapes.all_but(desk.region.cells)}/>
-    if desk.open_task is some(task) {
+    if desk.subject is :task(task) {
       cells = desk.cells_of(task)
       <path class="beyond-task" d={shapes.all_but(cells)}/>
       <path class="task-edge" d={shapes.line_round(cells)}/>
     }
-    if desk.inspected is some(id) {
+    if desk.subject is :scene(id) {
       if marks_holes {
         <Hatching ground={lack_in(id)} path={hidden_in(id)} scale={scale}/>
       }
@@ -32,7 +32,7 @@ pub view Overlay(scale: F64, marks_holes: Bool, shows_tasks: Bool) {
       }
       if holes.previewed_plan is some(plan) { <path class="gains" d={gains_of(plan)}/> }
     }
-    if task_list.previewed is some(task) and task != desk.open_task {
+    if task_list.previewed is some(task) and desk.subject != :task(task) {
       <path class="lit" d={shapes.blocks(desk.cells_of(task))}/>
     }
     if shows_tasks { <Squares scale={scale}/> }

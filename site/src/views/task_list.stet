@@ -96,9 +96,10 @@ view Pages() {
   }
 
   task turn_to_the_open_task {
-    restart on desk.open_task
+    restart on desk.subject
 
-    if desk.tasks.find(desk.open_task else return) is some(i) { @query.page = i / page_size + 1 }
+    :task(open) = desk.subject else return
+    if desk.tasks.find(open) is some(i) { @query.page = i / page_size + 1 }
   }
 
   <data_table.Table table={@table} label="Tasks" cards={false}>
@@ -129,7 +130,7 @@ view Cell(row: Row, field: Str) {
       <button
         class="link row-link"
         aria-label="Open {row.name}"
-        aria-current={desk.open_task?.name() == row.name}
+        aria-current={desk.subject is :task(open) and open.name() == row.name}
         on.click={open_task.open(row.name)}
         on.focus={@pointed_at = row.name}
         on.blur={@pointed_at = none}

@@ -64,7 +64,7 @@ view Dot(entry: Entry) {
       class="plain dot"
       class.used={desk.in_use.has(entry.listing.id)}
       aria-label={@description}
-      aria-pressed={desk.inspected == entry.listing.id}
+      aria-pressed={desk.subject == :scene(entry.listing.id)}
       data-tip={@description}
       on.click={inspection.inspect(entry.listing.id)}
     ></button>
