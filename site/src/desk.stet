@@ -41,9 +41,6 @@ pub live can_redo = @history.can_redo() and @current == @settled
 pub type Subject = comparison | drawing | scene(id: Int) | task(Task)
 pub var subject = Subject.comparison
 
-// This lets the map go back to a task that's opened again after it was panned out of sight.
-pub var tasks_opened = 0
-
 // Each part has a live value of its own, so that moving a corner doesn't remake the landscape.
 pub live seed = @current.seed
 pub live corners = @current.corners
@@ -98,10 +95,7 @@ pub fn task_named(name: Str) -> Task? { @tasks.first_where(it => it.name() == na
 pub fn cells_of(task: Task) -> List<Cell> { task.spots.map(spot => @region.cells[spot]) }
 
 // This changes no choice, and is no step to undo.
-pub fn show(next: Subject) {
-  @subject = next
-  if next is :task(_) { @tasks_opened += 1 }
-}
+pub fn show(next: Subject) { @subject = next }
 
 // A change closes the open task, which may no longer be one of the tasks.
 fn change_mid_gesture(next: Mission) {

@@ -5,6 +5,7 @@ import widgets/toasts
 import ./desk
 import ./link
 import ./outlining
+import ./views/showing
 
 // The fragment that the page last wrote or opened, so that it isn't taken for a new link.
 var known_fragment = ""
@@ -22,8 +23,7 @@ task open_links {
 
   outlining.interrupt()
   desk.open(desk.opened_by(@known_fragment))
-  name = link.task_in(@known_fragment) else return
-  if desk.task_named(name) is some(task) { desk.show(:task(task)) }
+  if link.task_in(@known_fragment) is some(name) { showing.show_task(name) }
 }
 
 task keep_address {

@@ -5,7 +5,7 @@ import time { Date }
 import extra/data_table { Query }
 import ../desk
 import ../entries { Entry }
-import ./inspection
+import ./showing
 import ./words
 
 data Row {
@@ -83,7 +83,7 @@ view Cell(row: Row, field: Str) {
   match field {
     "name" => <button
       class="link scene-line {words.tone(entry)}"
-      on.click={inspection.inspect(row.id)}
+      on.click={showing.open_scene(row.id)}
     >
       {row.name}
     </button>

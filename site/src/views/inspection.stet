@@ -3,16 +3,8 @@ import icons { Icon }
 import locale
 import ../desk
 import ../entries { Entry }
-import ../outlining
-import ./map
+import ./showing
 import ./words
-
-pub fn inspect(id: Int) {
-  outlining.interrupt()
-  desk.show(:scene(id))
-  Window.focus("map")
-  map.show_heading()
-}
 
 pub view InspectionBar(entry: Entry) {
   <div class="inspection {words.tone(entry)}">
@@ -58,7 +50,7 @@ pub view MisleadingListing() {
       <p>
         <b>{entry.listing.name}</b>
         " is listed as {entry.listed_percent}% clear, but shows only {words.percent(entry.cells, desk.survey.spots)} of your area. "
-        <button class="link" on.click={inspect(entry.listing.id)}>"See why"</button>
+        <button class="link" on.click={showing.open_scene(entry.listing.id)}>"See why"</button>
       </p>
     </aside>
   }

@@ -1,16 +1,9 @@
 // Looking at one task, in place of the whole comparison.
 import icons { Icon }
 import ../desk
-import ../outlining
 import ../rules/handout { Task }
 import ./scene_line { SceneLine }
 import ./words
-
-pub fn open(name: Str) {
-  outlining.interrupt()
-  if desk.task_named(name) is some(task) { desk.show(:task(task)) }
-  Window.focus("map")
-}
 
 pub view TaskBar(task: Task) {
   <div class="task-bar">

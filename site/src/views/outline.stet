@@ -6,6 +6,7 @@ import ../mission
 import ../outlining
 import ../rules/grid { Point }
 import ../shapes
+import ./viewport
 
 // How near a click has to be to a corner to count as on it, in the screen's pixels.
 const click_reach = 10.0
@@ -18,8 +19,7 @@ fn point_under(event: PointerEvent) -> Point {
 }
 
 // A press that's stopped here doesn't reach the frame, which would take it as the start of a pan.
-// `on.steer` is told where the corner that has the keys is, whenever that changes.
-pub view Handles(on.steer: Point) {
+pub view Handles() {
   <svg
     class="handles"
     viewBox="0 0 {grid.width} {grid.height}"
@@ -45,12 +45,12 @@ pub view Handles(on.steer: Point) {
       }
     </g>
     for i, corner in desk.corners key i {
-      <Corner index={i} corner={corner} on.steer={on.steer(value)}/>
+      <Corner index={i} corner={corner}/>
     }
   </svg>
 }
 
-view Corner(index: Int, corner: Point, on.steer: Point) {
+view Corner(index: Int, corner: Point) {
   // A double click's first half may be what put this corner here, and then it isn't to be removed.
   var had_first_click = false
 
@@ -68,7 +68,7 @@ view Corner(index: Int, corner: Point, on.steer: Point) {
       else => return
     }
 
-    if desk.corners.get(index) is some(moved) { on.steer(moved) }
+    if desk.corners.get(index) is some(moved) { viewport.bring_into_sight(moved) }
     event.prevent_default()
     event.stop_propagation()
   }
@@ -95,7 +95,7 @@ view Corner(index: Int, corner: Point, on.steer: Point) {
       event.stop_propagation()
       if @had_first_click { outlining.remove_corner(index) }
     }
-    on.focus={on.steer(corner)}
+    on.focus={viewport.bring_into_sight(corner)}
     on.keydown={press(event)}
   />
 }

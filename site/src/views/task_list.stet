@@ -8,7 +8,7 @@ import extra/data_table/pagination { Pagination }
 import ../desk
 import ../report
 import ../rules/squares { SquareSize }
-import ./open_task
+import ./showing
 import ./words
 
 const page_size = 8
@@ -131,7 +131,7 @@ view Cell(row: Row, field: Str) {
         class="link row-link"
         aria-label="Open {row.name}"
         aria-current={desk.subject is :task(open) and open.name() == row.name}
-        on.click={open_task.open(row.name)}
+        on.click={showing.open_task(row.name)}
         on.focus={@pointed_at = row.name}
         on.blur={@pointed_at = none}
       >

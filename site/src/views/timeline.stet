@@ -2,7 +2,7 @@
 import locale
 import ../desk
 import ../entries { Entry }
-import ./inspection
+import ./showing
 import ./words
 
 // A little is shown beyond each limit on age, to hint at what a longer one would bring in.
@@ -66,7 +66,7 @@ view Dot(entry: Entry) {
       aria-label={@description}
       aria-pressed={desk.subject == :scene(entry.listing.id)}
       data-tip={@description}
-      on.click={inspection.inspect(entry.listing.id)}
+      on.click={showing.open_scene(entry.listing.id)}
     ></button>
   </div>
 }
