@@ -23,17 +23,6 @@
 .app { max-width: 1560px; margin-inline: auto; padding: 0 20px 40px; font-variant-numeric: tabular-nums }
 .app main { display: grid; grid-template-columns: minmax(0, 1fr); gap: 14px }
 
-
-.workspace { display: grid; grid-template-columns: minmax(0, 1fr) 400px; gap: 14px; align-items: start }
-.workspace > .stack { gap: 14px }
-
-/* The map stays beside the list of tasks, which lights its ground. */
-.workspace > .stack:first-child { position: sticky; top: 8px }
-
-/* While a corner is held, the panels can't stretch the map's column, or scroll the page as they grow. */
-.workspace.held { grid-template-rows: 100%; overflow-y: clip }
-body:has(.workspace.held) { overflow-anchor: none }
-
 .panel { padding: 12px 14px; border: 1px solid var(--border); border-radius: 12px; background: var(--card) }
 .panel:focus-visible { outline: none }
 .panel > header { display: flex; flex-wrap: wrap; align-items: baseline; justify-content: space-between; gap: 2px 12px; margin-bottom: 8px }
@@ -54,11 +43,4 @@ body:has(.workspace.held) { overflow-anchor: none }
 .scene-line b { font-weight: 600 }
 .scene-line::before { content: ""; display: inline-block; width: 8px; height: 8px; margin-right: 6px; border-radius: 50%; background: var(--tone) }
 
-@media (max-width: 960px) {
-  .app { padding-inline: 12px }
-  .workspace { grid-template-columns: minmax(0, 1fr) }
-
-  /* In one column, the results come straight after the map. */
-  .workspace > .stack { display: contents }
-  .timeline { order: 1 }
-}
+@media (max-width: 960px) { .app { padding-inline: 12px } }

@@ -11,9 +11,9 @@ import ./views/inspection { MisleadingListing }
 import ./views/map { MapPanel }
 import ./views/masthead { Masthead }
 import ./views/pairs { Pairs }
-import ./views/steady { Steady }
 import ./views/task_list { TaskList }
 import ./views/timeline { Timeline }
+import ./views/workspace { Workspace }
 
 view Page() {
   var listener = shortcuts.Listener()
@@ -27,10 +27,10 @@ view Page() {
     <Masthead/>
     <main>
       <Controls/>
-      <Steady id="workspace" class="workspace">
-        <Steady id="map-column" class="stack"><MapPanel key={desk.seed}/><Timeline/></Steady>
-        <div class="stack"><Pairs/><Holes/><MisleadingListing/><InUse/><TaskList/></div>
-      </Steady>
+      <Workspace>
+        view map() { <MapPanel key={desk.seed}/><Timeline/> }
+        view panels() { <Pairs/><Holes/><MisleadingListing/><InUse/><TaskList/> }
+      </Workspace>
       <Catalog/>
     </main>
     <toasts.ToastList/>

@@ -6,9 +6,9 @@ import ./inspection { InspectionBar }
 import ./open_task { TaskBar }
 import ./outline { Draft, DraftBar, Handles }
 import ./overlay { Overlay, VillageNames }
-import ./steady { Steady }
 import ./summary { Legend, Summary }
 import ./viewport { Viewport }
+import ./workspace { Steady }
 
 // This outlasts the panel, which starts over with each landscape.
 var shows_tasks = false

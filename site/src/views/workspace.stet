@@ -1,12 +1,27 @@
-// Keeps the map still under a corner that's held. A drag changes the figures, and so the heights of
-// the boxes that show them, which would move the map and put other ground under the pointer.
+// The map's column and the panels beside it, laid out so that the map stays still under a corner
+// that's held.
+//
+// A drag changes the figures, and so the heights of the boxes that show them, which would move the
+// map and put other ground under the pointer. So while a corner is held, each box that could move
+// the map keeps its height, and workspace.css stops the browser from scrolling after the panels.
+// Once it's let go, the page is scrolled to make up for what changed.
 import browser
 import page
 import ../outlining
 
+const workspace_id: Literal = "workspace"
+const column_id: Literal = "map-column"
+
 live is_held = outlining.held is not none
 
-// A box that keeps its height for as long as a corner is held.
+pub view Workspace(map: view(), panels: view()) {
+  <Steady id={workspace_id} class="workspace">
+    <Steady id={column_id} class="stack map-column">map()</Steady>
+    <div class="stack">panels()</div>
+  </Steady>
+}
+
+// A box that keeps its height for as long as a corner is held. It's measured by its id.
 pub view Steady(id: Literal, children: view(), ...div) {
   var height: F64? = none
 
@@ -33,9 +48,9 @@ task keep_the_map_in_place {
 
   // Until the next draw, the page is still as it was during the drag.
   if @is_held or not page.exists(".held") { return }
-  top = box_of("map-column").y
+  top = box_of(column_id).y
   await next_draw()
-  (column, workspace) = (box_of("map-column"), box_of("workspace"))
+  (column, workspace) = (box_of(column_id), box_of(workspace_id))
   if column.y == top { return }
   window.scroll_by(0.0, workspace.y + workspace.height - column.height - top)
 }
