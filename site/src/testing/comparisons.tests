@@ -2,7 +2,7 @@
 import test_tabs { BrowserTab, css }
 import ../link
 import ../mission { Mission }
-import ./drawings { cells_drawn }
+import ./drawings { cells_drawn, corners_shown }
 import ./model { Model }
 import ./readings { download, downloaded_tasks, task_rows, task_totals }
 
@@ -103,4 +103,11 @@ pub fn expect_tasks(tab: BrowserTab, known: Model) {
     expect Mission { ..opened, picks: opened.picks.sorted() }
       == Mission { ..known.asked, picks: known.asked.picks.sorted() }
   }
+}
+
+// The example's other choices are taken to be as they were.
+pub fn expect_figures_follow_outline(tab: BrowserTab) {
+  known = Model(Mission { ..model.opening(), corners: corners_shown(tab) })
+  expect_pairs(tab, known)
+  expect_coverage(tab, known, known.pairs()[0])
 }

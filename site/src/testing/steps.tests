@@ -24,3 +24,14 @@ pub fn use_scene(tab: BrowserTab, name: Str) {
   tab.click(dot_of(name))
   tab.click("Use this scene")
 }
+
+// Three corners to draw, as points of the map.
+pub const triangle = [(200.0, 300.0), (500.0, 300.0), (400.0, 600.0)]
+
+pub fn click_map(tab: BrowserTab, points: [(F64, F64)]) {
+  for (x, y) in points {
+    tab.point_at(css("svg.draft"), x, y)
+    tab.pointer_down()
+    tab.pointer_up()
+  }
+}

@@ -4,7 +4,7 @@ import ../desk
 import ../mission { EventDate }
 import ../rules/scene { Filters }
 import ../world/archive { Satellite }
-import ./outline { AreaButtons }
+import ./area_buttons { AreaButtons }
 import ./words
 
 pub view Controls() {

@@ -1,10 +1,11 @@
 // The map, with the scenes from before on the left of a divider and those from after on its right.
 import ../desk
 import ../outlining
+import ./draft { Draft, DraftBar }
+import ./handles { Handles }
 import ./imagery { BareGround, Imagery }
 import ./inspection { InspectionBar }
 import ./open_task { TaskBar }
-import ./outline { Draft, DraftBar, Handles }
 import ./overlay { Overlay, VillageNames }
 import ./summary { Legend, Summary }
 import ./viewport { Viewport }

@@ -70,6 +70,12 @@ pub fn zoom_to(square: Square) {
   @task_place = (50.0 + (x - @zoom.x) * closer * 100.0).round().to_int_clamped(0, 100)
 }
 
+// The event has to be from an element that covers the whole map.
+pub fn point_under(event: PointerEvent) -> Point {
+  units_per_pixel = F64(grid.width) / event.width
+  grid.nearest_point(event.x * units_per_pixel, event.y * units_per_pixel)
+}
+
 pub fn bring_into_sight(corner: Point) {
   if outlining.held is not none or is_in_frame(corner) { return }
   (x, y) = (F64(corner.x) / F64(grid.width), F64(corner.y) / F64(grid.height))
