@@ -23,7 +23,7 @@
 .app { max-width: 1560px; margin-inline: auto; padding: 0 20px 40px; font-variant-numeric: tabular-nums }
 .app main { display: grid; grid-template-columns: minmax(0, 1fr); gap: 14px }
 
-.panel { padding: 12px 14px; border: 1px solid var(--border); border-radius: 12px; background: var(--card) }
+.panel { --panel-padding: 12px; --panel-border: 1px; padding: var(--panel-padding) 14px; border: var(--panel-border) solid var(--border); border-radius: 12px; background: var(--card) }
 .panel:focus-visible { outline: none }
 .panel > header { display: flex; flex-wrap: wrap; align-items: baseline; justify-content: space-between; gap: 2px 12px; margin-bottom: 8px }
 .panel h2 { margin: 0; font-size: 15px }

@@ -21,8 +21,8 @@
 .divider-input:focus-visible + .divider .handle { outline: 3px solid var(--clear); outline-offset: 2px }
 
 /* The slider overhangs by half its thumb, so that the thumb's middle can reach each edge. */
-.divider-input { position: absolute; top: 6px; left: -70px; width: calc(100% + 140px); max-width: none; height: 42px; margin: 0; opacity: 0; pointer-events: none; touch-action: none; appearance: none }
-.divider-input::-webkit-slider-thumb { width: 140px; height: 42px; border: 0; border-radius: 0; pointer-events: auto; cursor: ew-resize; appearance: none }
-.divider-input::-moz-range-thumb { width: 140px; height: 42px; border: 0; border-radius: 0; pointer-events: auto; cursor: ew-resize }
+.divider-input { --slider-top: 6px; --slider-height: 42px; position: absolute; top: var(--slider-top); left: -70px; width: calc(100% + 140px); max-width: none; height: var(--slider-height); margin: 0; opacity: 0; pointer-events: none; touch-action: none; appearance: none }
+.divider-input::-webkit-slider-thumb { width: 140px; height: var(--slider-height); border: 0; border-radius: 0; pointer-events: auto; cursor: ew-resize; appearance: none }
+.divider-input::-moz-range-thumb { width: 140px; height: var(--slider-height); border: 0; border-radius: 0; pointer-events: auto; cursor: ew-resize }
 
 .scale-bar { position: absolute; bottom: 12px; left: 14px; border-bottom: 2px solid white; color: white; font-size: 12px; white-space: nowrap; filter: drop-shadow(0 0 2px black) drop-shadow(0 0 1px black); pointer-events: none }
