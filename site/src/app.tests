@@ -2,6 +2,7 @@ import test_tabs { css, open_tab }
 import time { Date }
 import ./testing/comparisons { expect_pairs }
 import ./testing/model { Model }
+import ./testing/readings { downloaded_tasks, headline, names_in_use, task_bar, task_totals }
 
 with test_tabs
 
@@ -12,6 +13,29 @@ test "the page opens on an example, with its best pair chosen" {
   expect tab.texts(css(".pair[aria-pressed=true] .place")) == ["1"]
   tab.click(css(".pairs li:nth-child(3) button"))
   expect tab.texts(css(".pair[aria-pressed=true] .place")) == ["3"]
+}
+
+test "the README's example runs as shown" {
+  set_time_limit(2m)
+  tab = open_tab("/")
+  expect tab.value("Date of the disaster") == "2026-09-14"
+  expect names_in_use(tab) == ["Plover 157", "Heron 174"]
+  expect headline(tab) == "85%, 30.68 km² of 35.84 km²"
+  expect tab.texts(css(".steps li:first-child b")) == ["Heron 176", "+3.28 km²"]
+  tab.click("Add")
+  expect headline(tab).starts_with("94%")
+  expect tab.texts(css(".steps .scene-line b")) == ["Plover 159", "Heron 175", "Heron 160"]
+  tab.click("Add 3")
+  expect headline(tab).starts_with("100%")
+  expect tab.is_visible("No holes. Every cell is clear before and after.")
+  expect task_totals(tab) == "20 tasks in 16 squares, with 35.84 km² of ground."
+  tab.click("Open H3-1")
+  expect task_bar(tab)
+    == "H3-1, 3.36 km², before: Plover 157 Jul 19, 2026, after: Heron 174 Sep 16, 2026"
+  tab.click("Back")
+  rows = downloaded_tasks(tab, "tasks-2026-09-14.csv")
+  expect rows.size == 20 and rows[0][7].contains("/#eyJ")
+  expect rows[0][..7].join(",") == "G2-1,Plover 157,2026-07-19,Heron 174,2026-09-16,76,yes"
 }
 
 test "more pairs are shown on request" {
